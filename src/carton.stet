@@ -1,0 +1,32 @@
+// One carton, and the ways that it can meet another.
+import ./geometry { Rect, max_distance }
+
+pub type Kilograms = Decimal(3)
+pub type Weight = Kilograms where it >= 0
+
+// Millimeters above the pallet's deck.
+pub type Elevation = Int where 0 <= it <= max_distance
+
+pub data Carton {
+  name: Text,
+  footprint: Rect,
+  bottom: Elevation,
+  top: Elevation,
+  weight: Weight,
+  limit: Weight,  // The most that it may carry, apart from its own weight.
+} where bottom < top
+
+// Returns the rectangle where this carton rests on `other`, if it does.
+pub fn Carton.contact_with(self, other: Carton) -> Rect? {
+  if @bottom == other.top { @footprint.overlap(other.footprint) } else { none }
+}
+
+// Returns the rectangle where this carton rests on the pallet's deck, if it does.
+pub fn Carton.contact_with_deck(self, deck: Rect) -> Rect? {
+  if @bottom == 0 { @footprint.overlap(deck) } else { none }
+}
+
+// Whether the two would take up some of the same space.
+pub fn Carton.collides_with(self, other: Carton) -> Bool {
+  @bottom < other.top and other.bottom < @top and @footprint.overlap(other.footprint) is not none
+}
