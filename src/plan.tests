@@ -1,0 +1,51 @@
+const header = "name,x,y,z,length,width,height,weight,limit\n"
+
+fn refusal(text: Str) -> Text {
+  _ = read_cartons(text) catch e { return "{e.line}: {e.reason}" }
+  "accepted"
+}
+
+test "columns are found by name, whatever their order, case and spaces" {
+  text = each(
+    "{header}tea,-1,2,3,40,50,60,7.25,80\n",
+    "Limit, Weight,note,height,width,length,z,y,x,NAME\r\n,,,,,,,,,\r\n80, 7.25,,60,50,40,3,2,-1, tea",
+  )
+
+  footprint = Rect { left: -1, right: 39, back: 2, front: 52 }
+  expect read_cartons(text)
+    == [Carton { name: "tea", footprint, bottom: 3, top: 63, weight: 7.25, limit: 80 }]
+}
+
+test "a missing column is refused" {
+  expect refusal("") == "1: the header has no column called name"
+  expect refusal(header.replace(",limit", "")) == "1: the header has no column called limit"
+}
+
+test "a bad row is refused with its line and the reason" {
+  kilograms = "must be kilograms, 0 or more, with at most 3 decimal places"
+  cases: List<(Text, Text)> = [
+    (" ,0,0,0,1,1,1,1,1", "name can't be blank or have control characters"),
+    ("\"b\nc\",0,0,0,1,1,1,1,1", "name can't be blank or have control characters"),
+    ("A,0,0,0,1,1,1,1,1", "there's already a carton called A"),
+    ("b,0.5,0,0,1,1,1,1,1", "x must be whole millimeters, from -1000000000 to 1000000000"),
+    ("b,0,0,-1,1,1,1,1,1", "z must be whole millimeters, from 0 to 1000000000"),
+    ("b,0,0,0,1,0,1,1,1", "width must be whole millimeters, from 1 to 1000000000"),
+    ("b,-5,0,0,1000000001,1,1,1,1", "length must be whole millimeters, from 1 to 1000000000"),
+    ("b,0,1000000000,0,1,1,1,1,1", "y plus width can't be more than 1000000000"),
+    ("b,0,0,0,1,1,1,-0.001,1", "weight {kilograms}"),
+    ("b,0,0,0,1,1,1,0.0005,1", "weight {kilograms}"),
+    ("b,0,0,0,1,1,1,1,", "limit {kilograms}"),
+    ("\"b,0,0,0,1,1,1,1,1", "a quote isn't closed"),
+  ]
+
+  for (row, reason) in cases {
+    expect refusal("{header}a,0,0,0,1,1,1,0,0\n{row}") == "3: {reason}"
+  }
+}
+
+test "damaged input never causes a panic" (position: u16, new_byte: u8?) {
+  var input = concat([header, "\"a, b\",-1,2,3,40,50,60,7.25,80\nc,0,0,63,999999999,1,1,1e3,0\n"])
+  at = Int(position) % input.size
+  if new_byte is some(byte) { input[at] = byte } else { input.truncate(at) }
+  _ = refusal(input.utf8_lossy())
+}
