@@ -8,7 +8,13 @@ type Column = name | x | y | z | length | width | height | weight | limit
 
 pub data InvalidPlan { line: Int, reason: Text }
 
-pub fn read_cartons(text: Str) -> List<Carton> {
+pub fn read_cartons(bytes: [u8]) -> List<Carton> {
+  text = bytes.utf8() else {
+    at = bytes.split('\n').list().find_where(line => line.utf8() is none)
+      else panic("some line has the invalid bytes")
+    fail InvalidPlan { line: at + 1, reason: "the text isn't UTF-8" }
+  }
+
   read_rows(text) catch csv.ParseError(e) {
     fail InvalidPlan { line: e.line, reason: "{e.kind.message()}" }
   }

@@ -1,6 +1,6 @@
 const header = "name,x,y,z,length,width,height,weight,limit\n"
 
-fn refusal(text: Str) -> Text {
+fn refusal(text: [u8]) -> Text {
   _ = read_cartons(text) catch e { return "{e.line}: {e.reason}" }
   "accepted"
 }
@@ -14,6 +14,10 @@ test "columns are found by name, whatever their order, case and spaces" {
   footprint = Rect { left: -1, right: 39, back: 2, front: 52 }
   expect read_cartons(text)
     == [Carton { name: "tea", footprint, bottom: 3, top: 63, weight: 7.25, limit: 80 }]
+}
+
+test "text in another encoding is refused" {
+  expect refusal(concat([header, "caf"]) + [0xE9]) == "2: the text isn't UTF-8"
 }
 
 test "a missing column is refused" {
@@ -47,5 +51,5 @@ test "damaged input never causes a panic" (position: u16, new_byte: u8?) {
   var input = concat([header, "\"a, b\",-1,2,3,40,50,60,7.25,80\nc,0,0,63,999999999,1,1,1e3,0\n"])
   at = Int(position) % input.size
   if new_byte is some(byte) { input[at] = byte } else { input.truncate(at) }
-  _ = refusal(input.utf8_lossy())
+  _ = refusal(input)
 }

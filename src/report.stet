@@ -1,0 +1,105 @@
+// Words the result of an inspection for planners and loaders.
+import big { Integer }
+import unicode
+import ./carton { Weight }
+import ./inspection { Inspection }
+import ./loads { Loads }
+import ./stack { Placement, Support }
+
+pub fn describe(stack: [Placement], found: Inspection) -> Text {
+  loads = found.loads
+  sections = [
+    summary(stack, found),
+    if found.passes() {
+      loading_order(stack, loads)
+    } else {
+      "Loading order: none, since the stack fails\n"
+    },
+    section(
+      "Overloaded",
+      found.overloaded.map(at => overload(stack[at], loads.carried[at], loads)),
+    ),
+    section("Unsupported", found.unsupported.map(at => lack_of_support(stack, stack[at]))),
+  ]
+
+  sections.join("\n")
+}
+
+fn summary(stack: [Placement], found: Inspection) -> Text {
+  loads = found.loads
+  var total = Integer.from_int(0)
+  for placed in stack { total = total.add(loads.in_parts(placed.carton.weight)) }
+
+  verdict = if found.passes() { "PASS" } else { "FAIL" }
+  var text = "{verdict}: {stack.size.with_noun("carton", "cartons")}\n"
+  text += "Total weight: {kilograms(total, loads)} kg\n"
+  text += "Load on the pallet: {kilograms(loads.on_pallet, loads)} kg\n"
+  if not loads.stranded.is_zero() {
+    text += "Resting on nothing: {kilograms(loads.stranded, loads)} kg\n"
+  }
+
+  text
+}
+
+fn loading_order(stack: [Placement], loads: Loads) -> Text {
+  var rows: List<List<Text>> = [["step", "carton", "x", "y", "z", "carries", "limit", "rests on"]]
+  for at, placed in stack {
+    carton = placed.carton
+    rows.push([
+      "{at + 1}",
+      carton.name,
+      "{carton.footprint.left}",
+      "{carton.footprint.back}",
+      "{carton.bottom}",
+      kilograms(loads.carried[at], loads),
+      plain(carton.limit),
+      support_names(stack, placed),
+    ])
+  }
+
+  text = unicode.format_table(rows, [:right, :left, :right, :right, :right, :right, :right])
+  section("Loading order (mm, kg)", text.lines().map(line => "{line}"))
+}
+
+fn overload(placed: Placement, carried: Integer, loads: Loads) -> Text {
+  carton = placed.carton
+  "{carton.name} carries {kilograms(carried, loads)} kg, over its limit of {plain(carton.limit)} kg"
+}
+
+fn lack_of_support(stack: [Placement], placed: Placement) -> Text {
+  name = placed.carton.name
+  if placed.contacts.is_empty() { return "{name} rests on nothing" }
+  "{name} has its center on or past the edge of its support ({support_names(stack, placed)})"
+}
+
+fn support_names(stack: [Placement], placed: Placement) -> Text {
+  placed.contacts.map(contact => support_name(stack, contact.support)).join(", ")
+}
+
+fn support_name(stack: [Placement], support: Support) -> Text {
+  match support {
+    :pallet => "the pallet"
+    :carton(at) => stack[at].carton.name
+  }
+}
+
+fn section(title: Str, lines: [Text]) -> Text {
+  if lines.is_empty() { return "{title}: none\n" }
+  "{title}:\n" + lines.map(line => "  {line}\n").join("")
+}
+
+// A load that isn't whole grams gets a ~. It's rounded up, so an overload always shows as one.
+fn kilograms(parts: Integer, loads: Loads) -> Text {
+  division = parts.div_rem_floor(loads.parts_per_gram) else panic("a gram has at least one part")
+  if division.remainder.is_zero() { return grams_as_kilograms(division.quotient) }
+  "~" + grams_as_kilograms(division.quotient.add_int(1))
+}
+
+fn plain(weight: Weight) -> Text { grams_as_kilograms(Integer.from_int(weight.units)) }
+
+// A total may be too large for a Weight.
+fn grams_as_kilograms(grams: Integer) -> Text {
+  var digits = grams.decimal().pad_start(4, '0')
+  digits.insert(digits.size - 3, ".")
+  digits.without_trailing_zeros()
+}
