@@ -40,7 +40,7 @@ fn run(options: Options) -> Bool {
   deck = Rect { left: 0, right: options.pallet.length, back: 0, front: options.pallet.width }
   stack = arrange(plan.read_cartons(input.read_all()), deck)
   found = inspect(stack)
-  io.write_stdout(report.describe(stack, found))
+  io.write_stdout(report.describe(stack, deck, found))
   found.passes()
 }
 

@@ -28,6 +28,8 @@ test "a sound stack gets a loading order" with scenarios {
          2  b       400  0    0   ~3.334     50  the pallet
          3  top     200  0  200        0      0  a, b
 
+    Overhangs: none
+
     Overloaded: none
 
     Unsupported: none
@@ -50,6 +52,9 @@ test "a failing stack gets all of its faults, and no order" with scenarios {
 
     Loading order: none, since the stack fails
 
+    Overhangs:
+      half overhangs its support by 200 mm at the right
+
     Overloaded:
       a carries 10 kg, over its limit of 9.999 kg
 
@@ -61,6 +66,23 @@ test "a failing stack gets all of its faults, and no order" with scenarios {
 
   with_tool(() => {
     expect check_rows(rows) == CommandResult { exit_code: 1, stdout }
+  })
+}
+
+test "overhangs are listed for each side and height, and don't fail the stack" with scenarios {
+  rows = ["base,-1,-3,0,1203,807,100,1,9", "lid,-11,0,100,1211,824,100,1,9"]
+  overhangs = """
+    Overhangs:
+      base overhangs the pallet by 1 mm at the left, 2 mm at the right, 3 mm at the back, 4 mm at the front
+      lid overhangs the pallet by 11 mm at the left, 24 mm at the front
+      lid overhangs its support by 10 mm at the left, 20 mm at the front
+
+    Overloaded: none
+    """
+
+  with_tool(() => {
+    ended = check_rows(rows)
+    expect ended.exit_code == 0 and ended.stdout.contains(overhangs)
   })
 }
 

@@ -2,11 +2,13 @@
 import big { Integer }
 import unicode
 import ./carton { Weight }
+import ./geometry { Rect }
 import ./inspection { Inspection }
 import ./loads { Loads }
+import ./overhang { Overhang }
 import ./stack { Placement, Support }
 
-pub fn describe(stack: [Placement], found: Inspection) -> Text {
+pub fn describe(stack: [Placement], deck: Rect, found: Inspection) -> Text {
   loads = found.loads
   sections = [
     summary(stack, found),
@@ -15,6 +17,7 @@ pub fn describe(stack: [Placement], found: Inspection) -> Text {
     } else {
       "Loading order: none, since the stack fails\n"
     },
+    section("Overhangs", stack.flat_map(placed => overhangs(placed, deck))),
     section(
       "Overloaded",
       found.overloaded.map(at => overload(stack[at], loads.carried[at], loads)),
@@ -59,6 +62,18 @@ fn loading_order(stack: [Placement], loads: Loads) -> Text {
 
   text = unicode.format_table(rows, [:right, :left, :right, :right, :right, :right, :right])
   section("Loading order (mm, kg)", text.lines().map(line => "{line}"))
+}
+
+fn overhangs(placed: Placement, deck: Rect) -> List<Text> {
+  name = placed.carton.name
+  overhang_line(name, "the pallet", overhang.past_pallet(placed, deck))
+    + overhang_line(name, "its support", overhang.past_supports(placed))
+}
+
+fn overhang_line(name: Str, base: Str, sides: [Overhang]) -> List<Text> {
+  if sides.is_empty() { return [] }
+  distances = sides.map(each => "{each.distance} mm at the {each.side.name}").join(", ")
+  ["{name} overhangs {base} by {distances}"]
 }
 
 fn overload(placed: Placement, carried: Integer, loads: Loads) -> Text {
