@@ -34,14 +34,18 @@ fn Loads.pass_down(edit self, at: Int, placed: Placement) {
     return
   }
 
-  pressure = @pressure(at, placed)
   for contact in placed.contacts {
-    share = pressure.mul_int(contact.rect.area())
+    share = @through(at, placed, contact)
     match contact.support {
       :pallet => @on_pallet = @on_pallet.add(share)
       :carton(below) => @carried[below] = @carried[below].add(share)
     }
   }
+}
+
+// Returns the load that the carton at position `at` puts on one of its contacts.
+pub fn Loads.through(self, at: Int, placed: Placement, contact: Contact) -> Integer {
+  @pressure(at, placed).mul_int(contact.rect.area())
 }
 
 // Returns the load on each square millimeter of the contacts of a carton that has some.

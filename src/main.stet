@@ -11,6 +11,7 @@ import ./stack { Collision, arrange }
 // Checks a stack of cartons for support and balance, and prints an order to load it in.
 data Options {
   pallet: PalletSize,  // the deck's size in mm, such as 1200x800
+  contacts: Bool,      // also list each contact rectangle, with its exact load
   // a CSV file with name,x,y,z,length,width,height,weight,limit in mm and kg
   file: cli.FileOrDash?,
 }
@@ -41,6 +42,10 @@ fn run(options: Options) -> Bool {
   stack = arrange(plan.read_cartons(input.read_all()), deck)
   found = inspect(stack)
   io.write_stdout(report.describe(stack, deck, found))
+  if options.contacts {
+    io.write_stdout("\n" + report.describe_contacts(stack, found.loads))
+  }
+
   found.passes()
 }
 

@@ -86,6 +86,27 @@ test "overhangs are listed for each side and height, and don't fail the stack" w
   })
 }
 
+test "--contacts adds the rectangles, with loads that add up exactly" with scenarios {
+  input = header
+    + "a,-10,0,0,410,300,9,12,50\nb,400,0,0,400,300,9,8,50\ntop,200,5,9,300,200,9,9.5,1\nlid,200,5,18,9,8,9,0.5,0"
+  contacts = """
+
+    Contacts (mm, kg):
+      carton  rests on      x  y  length  width  load
+      a       the pallet    0  0     400    300  56/3
+      b       the pallet  400  0     400    300  34/3
+      top     a           200  5     200    200  20/3
+      top     b           400  5     100    200  10/3
+      lid     top         200  5       9      8  0.5
+
+    """
+
+  with_tool(() => {
+    stdout = run_command("--pallet 1200x800", input: input).stdout + contacts
+    expect run_command("--pallet 1200x800 --contacts", input: input) == CommandResult { stdout }
+  })
+}
+
 test "a plan with no cartons passes" with scenarios {
   with_tool(() => {
     expect check_rows([]).stdout.starts_with("PASS: 0 cartons\nTotal weight: 0 kg\n")

@@ -28,6 +28,27 @@ pub fn describe(stack: [Placement], deck: Rect, found: Inspection) -> Text {
   sections.join("\n")
 }
 
+// Lists each rectangle where a carton rests on something, with the exact load that it bears.
+pub fn describe_contacts(stack: [Placement], loads: Loads) -> Text {
+  var rows: List<List<Text>> = [["carton", "rests on", "x", "y", "length", "width", "load"]]
+  for at, placed in stack {
+    for contact in placed.contacts {
+      rect = contact.rect
+      rows.push([
+        placed.carton.name,
+        support_name(stack, contact.support),
+        "{rect.left}",
+        "{rect.back}",
+        "{rect.right - rect.left}",
+        "{rect.front - rect.back}",
+        exact_kilograms(loads.through(at, placed, contact), loads),
+      ])
+    }
+  }
+
+  table_section("Contacts", rows, [:left, :left, :right, :right, :right, :right])
+}
+
 fn summary(stack: [Placement], found: Inspection) -> Text {
   loads = found.loads
   var total = Integer.from_int(0)
@@ -60,8 +81,7 @@ fn loading_order(stack: [Placement], loads: Loads) -> Text {
     ])
   }
 
-  text = unicode.format_table(rows, [:right, :left, :right, :right, :right, :right, :right])
-  section("Loading order (mm, kg)", text.lines().map(line => "{line}"))
+  table_section("Loading order", rows, [:right, :left, :right, :right, :right, :right, :right])
 }
 
 fn overhangs(placed: Placement, deck: Rect) -> List<Text> {
@@ -98,6 +118,12 @@ fn support_name(stack: [Placement], support: Support) -> Text {
   }
 }
 
+// The first row has the headings.
+fn table_section(title: Str, rows: [List<Text>], alignments: [unicode.Align]) -> Text {
+  text = unicode.format_table(rows, alignments)
+  section("{title} (mm, kg)", text.lines().map(line => "{line}"))
+}
+
 fn section(title: Str, lines: [Text]) -> Text {
   if lines.is_empty() { return "{title}: none\n" }
   "{title}:\n" + lines.map(line => "  {line}\n").join("")
@@ -105,9 +131,18 @@ fn section(title: Str, lines: [Text]) -> Text {
 
 // A load that isn't whole grams gets a ~. It's rounded up, so an overload always shows as one.
 fn kilograms(parts: Integer, loads: Loads) -> Text {
-  division = parts.div_rem_floor(loads.parts_per_gram) else panic("a gram has at least one part")
+  division = divide(parts, loads.parts_per_gram)
   if division.remainder.is_zero() { return grams_as_kilograms(division.quotient) }
   "~" + grams_as_kilograms(division.quotient.add_int(1))
+}
+
+// A load that isn't whole grams is a fraction in its lowest terms.
+fn exact_kilograms(parts: Integer, loads: Loads) -> Text {
+  division = divide(parts, loads.parts_per_gram)
+  if division.remainder.is_zero() { return grams_as_kilograms(division.quotient) }
+  kilogram = loads.in_parts(1)
+  common = parts.magnitude.gcd(kilogram.magnitude).to_integer()
+  "{divide(parts, common).quotient}/{divide(kilogram, common).quotient}"
 }
 
 fn plain(weight: Weight) -> Text { grams_as_kilograms(Integer.from_int(weight.units)) }
@@ -117,4 +152,8 @@ fn grams_as_kilograms(grams: Integer) -> Text {
   var digits = grams.decimal().pad_start(4, '0')
   digits.insert(digits.size - 3, ".")
   digits.without_trailing_zeros()
+}
+
+fn divide(dividend: Integer, divisor: Integer) -> big.Division {
+  dividend.div_rem_floor(divisor) else panic("a gram has at least one part")
 }
