@@ -18,11 +18,18 @@ pub data Carton {
 
 // Returns the rectangle where this carton rests on `other`, if it does.
 pub fn Carton.contact_with(self, other: Carton) -> Rect? {
+  // An edge or a corner gives no support, and nor does a top at any other height.
+  claim (result is not none) == (@bottom == other.top and @footprint.shares_area(other.footprint))
+  claim result is none or result == @footprint.overlap(other.footprint)
+
   if @bottom == other.top { @footprint.overlap(other.footprint) } else { none }
 }
 
 // Returns the rectangle where this carton rests on the pallet's deck, if it does.
 pub fn Carton.contact_with_deck(self, deck: Rect) -> Rect? {
+  claim (result is not none) == (@bottom == 0 and @footprint.shares_area(deck))
+  claim result is none or result == @footprint.overlap(deck)
+
   if @bottom == 0 { @footprint.overlap(deck) } else { none }
 }
 

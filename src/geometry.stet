@@ -21,6 +21,10 @@ pub spec fn Rect.covers(self, x: Int, y: Int) -> Bool {
   @left <= x < @right and @back <= y < @front
 }
 
+pub spec fn Rect.shares_area(self, other: Rect) -> Bool {
+  @left < other.right and other.left < @right and @back < other.front and other.back < @front
+}
+
 // Returns the area that both cover, or none if they're apart or only touch.
 pub fn Rect.overlap(self, other: Rect) -> Rect? {
   claim every x: Int {

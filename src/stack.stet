@@ -13,33 +13,97 @@ pub data Placement { carton: Carton, contacts: List<Contact> }
 // Two cartons would take up the same space, so there's no such stack.
 pub data Collision { first: Text, second: Text }
 
+// Whether `contact` is where `carton` rests on the deck, or on one of the `earlier` cartons.
+pub spec fn is_real(contact: Contact, carton: Carton, earlier: [Placement], deck: Rect) -> Bool {
+  match contact.support {
+    :pallet => carton.contact_with_deck(deck) == contact.rect
+    :carton(at) => at < earlier.size and carton.contact_with(earlier[at].carton) == contact.rect
+  }
+}
+
+// Whether a carton has each of its contacts with the deck and the `earlier` cartons once, and no
+// others.
+pub spec fn has_its_contacts(placed: Placement, earlier: [Placement], deck: Rect) -> Bool {
+  every contact: Contact {
+    placed.contacts.count_of(contact)
+      == if is_real(contact, placed.carton, earlier, deck) { 1 } else { 0 }
+  }
+}
+
+// Whether each contact with a carton is with one that's both earlier and lower.
+pub spec fn is_built_upward(stack: [Placement]) -> Bool {
+  every at, placed in stack {
+    every contact in placed.contacts {
+      if contact.support is :carton(below) {
+        below < at and stack[below].carton.bottom < placed.carton.bottom
+      }
+    }
+  }
+}
+
 // Returns the cartons from the bottom up. Those at one height go from back to front, and then from
 // left to right, so that a loader at the front starts with the farthest.
 pub fn arrange(cartons: [Carton], deck: Rect) -> List<Placement> {
+  // Every carton is placed once.
+  claim if succeeds { is_permutation(result.map(placed => placed.carton), cartons) }
+
+  // A carton is placed only after everything that supports it, and never into another.
+  claim if succeeds {
+    every i, one in result {
+      every j, other in result {
+        (one.carton.contact_with(other.carton) is none or j < i)
+          and (not one.carton.collides_with(other.carton) or j == i)
+      }
+    }
+  }
+
+  claim if succeeds {
+    every at, placed in result { has_its_contacts(placed, result[..at], deck) }
+  }
+
+  claim if succeeds { is_built_upward(result) }
+
   in_order = cartons.sorted_by(each => (each.bottom, each.footprint.back, each.footprint.left))
   var stack = List<Placement>()
-  for carton in in_order {
+  for count, carton in in_order {
+    invariant stack.size == count
+    invariant stack.map(placed => placed.carton) == in_order[..count]
+    invariant every at, placed in stack { placed.carton == in_order[at] }
+    invariant every i in 0..count {
+      every j in 0..i { not in_order[j].collides_with(in_order[i]) }
+    }
+
+    invariant every at, placed in stack { has_its_contacts(placed, stack[..at], deck) }
+    invariant is_built_upward(stack)
+
     if stack.first_where(placed => placed.carton.collides_with(carton)) is some(placed) {
       fail Collision { first: placed.carton.name, second: carton.name }
     }
 
-    stack.push(Placement { carton, contacts: find_contacts(carton, stack, deck) })
+    stack.push(place(carton, stack, deck))
   }
 
   stack
 }
 
-fn find_contacts(carton: Carton, stack: [Placement], deck: Rect) -> List<Contact> {
+fn place(carton: Carton, stack: [Placement], deck: Rect) -> Placement {
+  claim result.carton == carton and has_its_contacts(result, stack, deck)
+  claim every contact in result.contacts { is_real(contact, carton, stack, deck) }
+
   var contacts = List<Contact>()
   if carton.contact_with_deck(deck) is some(rect) {
     contacts.push(Contact { support: :pallet, rect })
   }
 
   for at, placed in stack {
+    invariant every contact: Contact {
+      contacts.count_of(contact) == if is_real(contact, carton, stack[..at], deck) { 1 } else { 0 }
+    }
+
     if carton.contact_with(placed.carton) is some(rect) {
       contacts.push(Contact { support: :carton(at), rect })
     }
   }
 
-  contacts
+  Placement { carton, contacts }
 }
