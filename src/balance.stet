@@ -1,30 +1,108 @@
 // Tests whether a carton's center is strictly inside the convex hull of its contacts.
 //
-// It is exactly when no line through the center has all of their corners on one side, counting
+// That's so exactly when no line through the center has all of their corners on one side, counting
 // those on the line. So this looks for such a line, and never builds the hull.
 import ./geometry { Rect }
+
+part proofs/balance
+
+pub spec data Direction { x: Int, y: Int }
+
+pub spec fn Direction.is_zero(self) -> Bool { @x == 0 and @y == 0 }
+
+// Whether some corner of `contact` is farther in this direction than the center of `footprint`.
+pub spec fn reaches_past_center(contact: Rect, footprint: Rect, way: Direction) -> Bool {
+  twice_center =
+    way.x * (footprint.left + footprint.right) + way.y * (footprint.back + footprint.front)
+  farthest = max(way.x * contact.left, way.x * contact.right)
+    + max(way.y * contact.back, way.y * contact.front)
+  2 * farthest > twice_center
+}
+
+// Whichever way the carton tips, there's support strictly beyond its center.
+pub spec fn is_center_inside_hull(footprint: Rect, contacts: [Rect]) -> Bool {
+  every way: Direction {
+    way.is_zero() or any contact in contacts { reaches_past_center(contact, footprint, way) }
+  }
+}
 
 // From a carton's center to a point on its base, in half millimeters so that it's whole.
 data Offset { x: Int, y: Int }
 
-// Each of `contacts` has to be a part of `footprint`.
+// Each of `contacts` has to be a part of `footprint`, or the arithmetic may overflow.
 pub fn is_balanced(footprint: Rect, contacts: [Rect]) -> Bool {
-  first = contacts.first() else return false
-  start = offset(footprint, first.left + first.right, first.back + first.front)
-  if start == (Offset { x: 0, y: 0 }) { return true }
+  claim result == is_center_inside_hull(footprint, contacts)
 
-  // If there's such a line, `start` is strictly on the corners' side of it. So turning one way from
-  // there ends at the outermost corner, and the line through that corner will do as well.
-  corners = contacts.flat_map(contact => corner_offsets(footprint, contact))
-  var outermost = start
-  for corner in corners {
-    if turn(outermost, corner) < 0 { outermost = corner }
+  prove not (Direction { x: 1, y: 0 }).is_zero()
+  first = contacts.first() else return false
+  middle = offset(footprint, first.left + first.right, first.back + first.front)
+  prove every way: Direction {
+    way.is_zero() or reaches_past_center(first, footprint, way) or along(way, middle) < 0
   }
 
+  surrounds_center(corner_offsets(footprint, contacts), middle)
+}
+
+// `inside` is any point that's strictly inside the corners' hull.
+fn surrounds_center(corners: [Offset], inside: Offset) -> Bool {
+  proved require every way: Direction {
+    if is_open(corners, way) { along(way, inside) < 0 }
+  }
+
+  claim result == every way: Direction { not is_open(corners, way) }
+
+  if inside.x == 0 and inside.y == 0 { return true }
+
+  // If a line has all the corners on one side, then `inside` is strictly on that side. Turning one
+  // way from there ends at the outermost corner, and the line through that corner will do as well.
+  var outermost = inside
+  for at, corner in corners {
+    invariant outermost.x != 0 or outermost.y != 0
+    invariant outermost == inside or corners.has(outermost)
+    invariant every way: Direction {
+      if is_open(corners, way) { is_outermost(outermost, inside, corners[..at]) }
+    }
+
+    if turn(outermost, corner) < 0 {
+      prove every way: Direction {
+        if is_open(corners, way) { is_outermost(corner, inside, corners[..at + 1]) }
+      } by {
+        turning_further_is_outermost(corners, at, outermost, inside, way)
+      }
+
+      outermost = corner
+    }
+  }
+
+  spec across = Direction { x: outermost.y, y: -outermost.x }
+  prove every corner in corners { along(across, corner) == -cross(outermost, corner) }
+  prove is_open(corners, across) == every corner in corners { cross(outermost, corner) >= 0 }
   corners.any(corner => turn(outermost, corner) < 0)
 }
 
-fn corner_offsets(footprint: Rect, contact: Rect) -> List<Offset> {
+fn corner_offsets(footprint: Rect, contacts: [Rect]) -> List<Offset> {
+  claim every way: Direction {
+    reaches(result, way) == any contact in contacts { reaches_past_center(contact, footprint, way) }
+  }
+
+  var corners = List<Offset>()
+  for at, contact in contacts {
+    invariant every way: Direction {
+      reaches(corners, way)
+        == any done in contacts[..at] { reaches_past_center(done, footprint, way) }
+    }
+
+    corners.append(four_corners(footprint, contact))
+  }
+
+  corners
+}
+
+fn four_corners(footprint: Rect, contact: Rect) -> List<Offset> {
+  claim every way: Direction {
+    reaches(result, way) == reaches_past_center(contact, footprint, way)
+  }
+
   [
     offset(footprint, 2 * contact.left, 2 * contact.back),
     offset(footprint, 2 * contact.right, 2 * contact.back),
@@ -41,4 +119,8 @@ fn offset(footprint: Rect, twice_x: Int, twice_y: Int) -> Offset {
 }
 
 // The cross product, whose sign says which side of the line along `from` has `to`.
-fn turn(from: Offset, to: Offset) -> Int { from.x * to.y - from.y * to.x }
+fn turn(from: Offset, to: Offset) -> Int {
+  claim result == cross(from, to)
+
+  from.x * to.y - from.y * to.x
+}
