@@ -4,7 +4,10 @@
 // that each division comes out even.
 import big { Integer }
 import ./carton { Weight }
-import ./stack { Contact, Placement }
+import ./geometry { max_distance }
+import ./stack { Contact, Placement, Support, is_built_upward }
+
+part proofs/loads
 
 pub data Loads {
   parts_per_gram: Integer,
@@ -13,7 +16,71 @@ pub data Loads {
   stranded: Integer,  // What ends at cartons that rest on nothing, including their own weight.
 }
 
+// The rule for sharing weight: each carton presses evenly on its contacts with all of its weight
+// and load, and each support bears just what presses on it.
+pub spec fn is_shared_by_area(stack: [Placement], loads: Loads) -> Bool {
+  loads.parts_per_gram.value() >= 1
+    and loads.carried.size == stack.size
+    and (every at, placed in stack { presses_evenly(loads, at, placed) })
+    and (every at in 0..stack.size {
+      loads.on(:carton(at)) == pressing_on(:carton(at), stack, loads, 0)
+    })
+    and loads.on(:pallet) == pressing_on(:pallet, stack, loads, 0)
+}
+
+pub spec fn Loads.on(self, support: Support) -> Int {
+  match support {
+    :pallet => @on_pallet.value()
+    :carton(at) => if at < @carried.size { @carried[at].value() } else { 0 }
+  }
+}
+
+spec fn presses_evenly(loads: Loads, at: Int, placed: Placement) -> Bool {
+  gross_load(loads, at, placed) >= 0
+    and (placed.contacts.is_empty()
+      or pressure(loads, at, placed) * contact_area(placed) == gross_load(loads, at, placed))
+}
+
+// What the cartons from position `first` on put on a support.
+spec fn pressing_on(support: Support, stack: [Placement], loads: Loads, first: Int) -> Int {
+  decreases stack.size - first
+
+  if not 0 <= first < stack.size { return 0 }
+  pressure(loads, first, stack[first]) * area_on(support, stack[first].contacts)
+    + pressing_on(support, stack, loads, first + 1)
+}
+
+// The load on each square millimeter of a carton's contacts.
+spec fn pressure(loads: Loads, at: Int, placed: Placement) -> Int {
+  if contact_area(placed) > 0 { gross_load(loads, at, placed) / contact_area(placed) } else { 0 }
+}
+
+spec fn gross_load(loads: Loads, at: Int, placed: Placement) -> Int {
+  carried = if 0 <= at < loads.carried.size { loads.carried[at].value() } else { 0 }
+  loads.parts_per_gram.value() * placed.carton.weight.units + carried
+}
+
+spec fn contact_area(placed: Placement) -> Int {
+  claim result >= placed.contacts.size
+
+  placed.contacts.sum(contact => contact.rect.area())
+}
+
+spec fn area_on(support: Support, contacts: [Contact]) -> Int {
+  claim result >= 0
+
+  contacts.sum(contact => if contact.support == support { contact.rect.area() } else { 0 })
+}
+
 pub fn share_weight(stack: [Placement]) -> Loads {
+  proved require is_built_upward(stack)
+  claim is_shared_by_area(stack, result)
+
+  // No weight is lost or invented, and it all reaches the pallet unless a carton rests on nothing.
+  claim result.on_pallet.value() + result.stranded.value()
+    == result.parts_per_gram.value() * stack.sum(placed => placed.carton.weight.units)
+  claim result.stranded.value() == 0 or any placed in stack { placed.contacts.is_empty() }
+
   zero = Integer.from_int(0)
   var loads = Loads {
     parts_per_gram: common_denominator(stack),
@@ -22,37 +89,60 @@ pub fn share_weight(stack: [Placement]) -> Loads {
     stranded: zero,
   }
 
+  proof starts_settled(stack, loads)
+
   // From the top down, so that a carton has all of its load before it passes that on.
-  for at, placed in reverse stack { loads.pass_down(at, placed) }
+  for at, placed in reverse stack {
+    invariant is_settled_from(at, stack, loads)
+    invariant loads.in_flight(at)
+      == denominator(stack) * stack[at..].sum(done => done.carton.weight.units)
+    invariant loads.stranded.value() == 0 or any done in stack { done.contacts.is_empty() }
+
+    spec before = loads
+    loads.pass_down(at, placed)
+    proof stays_settled(at, stack, before, loads)
+    prove stack[at..].sum(done => done.carton.weight.units)
+      == placed.carton.weight.units + stack[at + 1..].sum(done => done.carton.weight.units)
+  }
 
   loads
 }
 
 fn Loads.pass_down(edit self, at: Int, placed: Placement) {
+  proved require 0 <= at < @carried.size, rests_before(at, placed.contacts)
+  claim is_passed_down(at, placed, old self, self)
+
   if placed.contacts.is_empty() {
     @stranded = @stranded.add(@gross(at, placed))
     return
   }
 
-  for contact in placed.contacts {
-    share = @through(at, placed, contact)
-    match contact.support {
-      :pallet => @on_pallet = @on_pallet.add(share)
-      :carton(below) => @carried[below] = @carried[below].add(share)
-    }
+  spec before = self
+  spec each_mm = pressure(before, at, placed)
+  for count, contact in placed.contacts {
+    invariant has_spread(each_mm, placed.contacts[..count], before, self)
+    invariant @stranded == before.stranded and @carried[at] == before.carried[at]
+    invariant @in_flight(at)
+      == before.in_flight(at) + each_mm * placed.contacts[..count].sum(done => done.rect.area())
+
+    @add(contact.support, @through(at, placed, contact))
+  }
+}
+
+fn Loads.add(edit self, support: Support, share: Integer) {
+  match support {
+    :pallet => @on_pallet = @on_pallet.add(share)
+    :carton(at) => @carried[at] = @carried[at].add(share)
   }
 }
 
 // Returns the load that the carton at position `at` puts on one of its contacts.
 pub fn Loads.through(self, at: Int, placed: Placement, contact: Contact) -> Integer {
-  @pressure(at, placed).mul_int(contact.rect.area())
-}
+  claim result.value() == pressure(self, at, placed) * contact.rect.area()
 
-// Returns the load on each square millimeter of the contacts of a carton that has some.
-fn Loads.pressure(self, at: Int, placed: Placement) -> Integer {
-  division = @gross(at, placed).div_rem_floor(Integer.from_int(supported_area(placed)))
+  division = @gross(at, placed).div_rem_truncated(Integer.from_int(supported_area(placed)))
     else panic("a contact has some area")
-  division.quotient
+  division.quotient.mul_int(contact.rect.area())
 }
 
 // Returns a carton's own weight plus what it carries.
@@ -67,8 +157,15 @@ fn supported_area(placed: Placement) -> Int { placed.contacts.sum(contact => con
 // On its way down, a weight is divided by at most one carton's supported area at each height. So
 // cartons that match in both need only one factor, which keeps a regular stack's numbers small.
 fn common_denominator(stack: [Placement]) -> Integer {
+  claim result.value() == denominator(stack)
+
   var product = Integer.from_int(1), factors = Set<(Int, Int)>()
-  for placed in stack {
+  for count, placed in stack {
+    invariant product.value() == denominator(stack[..count])
+    invariant every factor: (Int, Int) {
+      factors.has(factor) == (factor.1 > 0 and has_factor(stack[..count], factor.0, factor.1))
+    }
+
     area = supported_area(placed)
     if area > 0 and factors.add((placed.carton.bottom, area)) { product = product.mul_int(area) }
   }

@@ -1,0 +1,241 @@
+part of loads
+
+// ## Why every division comes out even
+// What a carton carries has only been divided at greater heights than its own. So it's still a
+// multiple of all the factors at its height and below, one of which is its supported area.
+
+spec fn divides(divisor: Int, n: Int) -> Bool { divisor >= 1 and n >= 0 and n % divisor == 0 }
+
+proof fn divides_product(divisor: Int, times: Int, n: Int) {
+  require divisor >= 1, times >= 0, n == times * divisor
+  claim divides(divisor, n) and n / divisor == times
+
+  division_is_unique(n, divisor, times, 0)
+}
+
+proof fn divides_multiple(divisor: Int, n: Int, times: Int) {
+  require divides(divisor, n), times >= 0
+  claim divides(divisor, n * times)
+  claim if times >= 1 { divides(divisor * times, n * times) }
+
+  divides_product(divisor, n / divisor * times, n * times)
+  if times >= 1 { divides_product(divisor * times, n / divisor, n * times) }
+}
+
+proof fn divides_sum(divisor: Int, a: Int, b: Int) {
+  require divides(divisor, a), divides(divisor, b)
+  claim divides(divisor, a + b)
+
+  divides_product(divisor, a / divisor + b / divisor, a + b)
+}
+
+proof fn divides_in_turn(a: Int, b: Int, c: Int) {
+  require divides(a, b), divides(b, c)
+  claim divides(a, c)
+
+  divides_multiple(a, b, c / b)
+}
+
+proof fn divides_quotient(a: Int, b: Int, n: Int) {
+  require a >= 1, b >= 1, divides(a * b, n)
+  claim n / b * b == n and divides(a, n / b)
+
+  times = n / (a * b)
+  divides_product(b, times * a, n)
+  divides_product(a, times, n / b)
+}
+
+spec fn has_factor(stack: [Placement], height: Int, area: Int) -> Bool {
+  any placed in stack {
+    placed.carton.bottom == height and contact_area(placed) == area
+  }
+}
+
+spec fn factors_below(height: Int, stack: [Placement]) -> Int {
+  claim result >= 1
+
+  last = stack.last() else return 1
+  earlier = stack[..stack.size - 1]
+  area = contact_area(last)
+  is_new = area > 0 and not has_factor(earlier, last.carton.bottom, area)
+  if is_new and last.carton.bottom < height {
+    factors_below(height, earlier) * area
+  } else {
+    factors_below(height, earlier)
+  }
+}
+
+spec fn denominator(stack: [Placement]) -> Int { factors_below(max_distance + 1, stack) }
+
+proof fn lower_factors_divide(low: Int, high: Int, stack: [Placement]) {
+  require low <= high
+  claim divides(factors_below(low, stack), factors_below(high, stack))
+
+  if stack.last() is some(last) {
+    earlier = stack[..stack.size - 1]
+    lower_factors_divide(low, high, earlier)
+    divides_multiple(factors_below(low, earlier), factors_below(high, earlier), contact_area(last))
+  }
+}
+
+proof fn area_is_a_factor(height: Int, area: Int, stack: [Placement]) {
+  require area >= 1, has_factor(stack, height, area)
+  claim divides(factors_below(height, stack) * area, factors_below(height + 1, stack))
+
+  earlier = stack[..stack.size - 1]
+  below = factors_below(height, earlier)
+  up_to = factors_below(height + 1, earlier)
+  if has_factor(earlier, height, area) {
+    area_is_a_factor(height, area, earlier)
+    divides_multiple(below * area, up_to, contact_area(stack[stack.size - 1]))
+  } else {
+    lower_factors_divide(height, height + 1, earlier)
+    divides_multiple(below, up_to, area)
+  }
+}
+
+spec fn is_divisible(stack: [Placement], loads: Loads) -> Bool {
+  loads.parts_per_gram.value() == denominator(stack)
+    and loads.carried.size == stack.size
+    and every at, placed in stack {
+      divides(factors_below(placed.carton.bottom + 1, stack), loads.carried[at].value())
+    }
+}
+
+proof fn pressure_is_whole(at: Int, stack: [Placement], loads: Loads) {
+  require 0 <= at < stack.size, is_divisible(stack, loads)
+  claim presses_evenly(loads, at, stack[at])
+  claim divides(factors_below(stack[at].carton.bottom, stack), pressure(loads, at, stack[at]))
+
+  height = stack[at].carton.bottom
+  grams = stack[at].carton.weight.units
+  area = contact_area(stack[at])
+  up_to = factors_below(height + 1, stack)
+  lower_factors_divide(height + 1, max_distance + 1, stack)
+  divides_multiple(up_to, denominator(stack), grams)
+  divides_sum(up_to, denominator(stack) * grams, loads.carried[at].value())
+  if area > 0 {
+    area_is_a_factor(height, area, stack)
+    divides_in_turn(factors_below(height, stack) * area, up_to, gross_load(loads, at, stack[at]))
+    divides_quotient(factors_below(height, stack), area, gross_load(loads, at, stack[at]))
+  }
+}
+
+proof fn stays_divisible(at: Int, stack: [Placement], before: Loads, after: Loads) {
+  require 0 <= at < stack.size, is_built_upward(stack)
+  require is_divisible(stack, before), is_passed_down(at, stack[at], before, after)
+  claim is_divisible(stack, after)
+
+  pressure_is_whole(at, stack, before)
+  each_mm = pressure(before, at, stack[at])
+  height = stack[at].carton.bottom
+  prove every i, lower in stack {
+    divides(factors_below(lower.carton.bottom + 1, stack), after.carried[i].value())
+  } by {
+    area = area_on(:carton(i), stack[at].contacts)
+    up_to = factors_below(lower.carton.bottom + 1, stack)
+    prove after.on(:carton(i)) == before.on(:carton(i)) + each_mm * area
+    if area > 0 {
+      area_needs_contact(:carton(i), stack[at].contacts)
+      lower_factors_divide(lower.carton.bottom + 1, height, stack)
+      divides_in_turn(up_to, factors_below(height, stack), each_mm)
+      divides_multiple(up_to, each_mm, area)
+      divides_sum(up_to, before.carried[i].value(), each_mm * area)
+    }
+  }
+}
+
+// ## Why one pass from the top down is enough
+// A carton only loads earlier ones, so its own pressure never changes once it's been passed down.
+
+spec fn rests_before(at: Int, contacts: [Contact]) -> Bool {
+  every contact in contacts {
+    if contact.support is :carton(below) { below < at }
+  }
+}
+
+// The weight that has come to rest, or is waiting on one of the first `count` cartons.
+spec fn Loads.in_flight(self, count: Int) -> Int {
+  waiting = if 0 <= count <= @carried.size {
+    @carried[..count].sum(load => load.value())
+  } else {
+    0
+  }
+
+  @on_pallet.value() + @stranded.value() + waiting
+}
+
+spec fn has_spread(each_mm: Int, contacts: [Contact], before: Loads, after: Loads) -> Bool {
+  after.parts_per_gram == before.parts_per_gram
+    and after.carried.size == before.carried.size
+    and every support: Support {
+      after.on(support) == before.on(support) + each_mm * area_on(support, contacts)
+    }
+}
+
+spec fn is_passed_down(at: Int, placed: Placement, before: Loads, after: Loads) -> Bool {
+  each_mm = pressure(before, at, placed)
+  has_spread(each_mm, placed.contacts, before, after)
+    and if placed.contacts.is_empty() {
+      after.in_flight(at) == before.in_flight(at) + gross_load(before, at, placed)
+    } else {
+      after.in_flight(at) == before.in_flight(at) + each_mm * contact_area(placed)
+        and after.stranded == before.stranded
+    }
+}
+
+// Whether the cartons from position `first` on have passed their loads down, and no others have.
+spec fn is_settled_from(first: Int, stack: [Placement], loads: Loads) -> Bool {
+  is_divisible(stack, loads)
+    and (every at, placed in stack { presses_evenly(loads, at, placed) })
+    and every support: Support {
+      loads.on(support) == pressing_on(support, stack, loads, first)
+    }
+}
+
+proof fn area_needs_contact(support: Support, contacts: [Contact]) {
+  claim area_on(support, contacts) == 0 or any contact in contacts { contact.support == support }
+}
+
+proof fn starts_settled(stack: [Placement], loads: Loads) {
+  require loads.parts_per_gram.value() == denominator(stack), loads.carried.size == stack.size
+  require loads.on_pallet.value() == 0, every load in loads.carried { load.value() == 0 }
+  claim is_settled_from(stack.size, stack, loads)
+
+  prove every at, placed in stack { presses_evenly(loads, at, placed) } by {
+    pressure_is_whole(at, stack, loads)
+  }
+}
+
+proof fn stays_settled(at: Int, stack: [Placement], before: Loads, after: Loads) {
+  require 0 <= at < stack.size, is_built_upward(stack)
+  require is_settled_from(at + 1, stack, before), is_passed_down(at, stack[at], before, after)
+  claim is_settled_from(at, stack, after)
+  claim after.in_flight(at)
+    == before.in_flight(at + 1) + denominator(stack) * stack[at].carton.weight.units
+
+  stays_divisible(at, stack, before, after)
+  prove every i, placed in stack { presses_evenly(after, i, placed) } by {
+    pressure_is_whole(i, stack, after)
+  }
+
+  prove every i in at..stack.size {
+    pressure(after, i, stack[i]) == pressure(before, i, stack[i])
+  } by {
+    area_needs_contact(:carton(i), stack[at].contacts)
+    prove after.on(:carton(i)) == before.on(:carton(i))
+  }
+
+  prove every support: Support { after.on(support) == pressing_on(support, stack, after, at) } by {
+    same_pressing(support, stack, before, after, at)
+  }
+}
+
+proof fn same_pressing(support: Support, stack: [Placement], a: Loads, b: Loads, first: Int) {
+  require first >= 0,
+    every i in first..stack.size { pressure(a, i, stack[i]) == pressure(b, i, stack[i]) }
+  claim pressing_on(support, stack, a, first) == pressing_on(support, stack, b, first)
+  decreases stack.size - first
+
+  if first < stack.size { same_pressing(support, stack, a, b, first + 1) }
+}
