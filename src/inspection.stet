@@ -1,6 +1,6 @@
 // Decides whether a stack passes, and if not, which cartons are at fault.
 import ./balance
-import ./loads { Loads, share_weight }
+import ./loads { Loads, is_shared_by_area, partial_loads_are_lighter, share_weight }
 import ./stack { Placement, is_built_upward }
 
 // Cartons are given by their positions in the loading order.
@@ -8,12 +8,55 @@ pub data Inspection { loads: Loads, unsupported: List<Int>, overloaded: List<Int
 
 pub fn Inspection.passes(self) -> Bool { @unsupported.is_empty() and @overloaded.is_empty() }
 
+spec fn stands(placed: Placement) -> Bool {
+  balance.is_center_inside_hull(
+    placed.carton.footprint,
+    placed.contacts.map(contact => contact.rect),
+  )
+}
+
+spec fn is_within_limit(at: Int, placed: Placement, loads: Loads) -> Bool {
+  0 <= at < loads.carried.size
+    and loads.carried[at].value() <= placed.carton.limit.units * loads.parts_per_gram.value()
+}
+
+// Whether this has the stack's true loads, and passes exactly if every carton does.
+spec fn Inspection.is_verdict_on(self, stack: [Placement]) -> Bool {
+  is_shared_by_area(stack, @loads)
+    and @passes()
+      == every at, placed in stack { stands(placed) and is_within_limit(at, placed, @loads) }
+}
+
 pub fn inspect(stack: [Placement]) -> Inspection {
   proved require is_built_upward(stack)
+  claim result.is_verdict_on(stack)
+  claim every at, placed in stack { result.unsupported.has(at) == not stands(placed) }
+  claim every at, placed in stack {
+    result.overloaded.has(at) == not is_within_limit(at, placed, result.loads)
+  }
+
+  // If the stack passes, no carton floats, and the pallet bears exactly the total weight.
+  claim if result.passes() {
+    every placed in stack { not placed.contacts.is_empty() }
+  }
+
+  claim if result.passes() {
+    result.loads.on_pallet.value()
+      == result.loads.parts_per_gram.value() * stack.sum(placed => placed.carton.weight.units)
+  }
 
   loads = share_weight(stack)
   var unsupported = List<Int>(), overloaded = List<Int>()
   for at, placed in stack {
+    invariant every i: Int { unsupported.has(i) == (0 <= i < at and not stands(stack[i])) }
+    invariant every i: Int {
+      overloaded.has(i) == (0 <= i < at and not is_within_limit(i, stack[i], loads))
+    }
+
+    invariant unsupported.is_empty() == every i in 0..at { stands(stack[i]) }
+    invariant overloaded.is_empty() == every i in 0..at { is_within_limit(i, stack[i], loads) }
+    invariant every i in 0..at { not stands(stack[i]) or not stack[i].contacts.is_empty() }
+
     if not is_supported(placed) { unsupported.push(at) }
     if loads.carried[at].compare(loads.in_parts(placed.carton.limit)) > 0 { overloaded.push(at) }
   }
@@ -22,5 +65,28 @@ pub fn inspect(stack: [Placement]) -> Inspection {
 }
 
 fn is_supported(placed: Placement) -> Bool {
+  claim result == stands(placed)
+  claim if placed.contacts.is_empty() { not result }
+
   balance.is_balanced(placed.carton.footprint, placed.contacts.map(contact => contact.rect))
+}
+
+// A stack that passes also passes wherever the loader stops, so only the whole one is inspected.
+// `arrange` claims that its order is built upward, and that each prefix has its own true contacts.
+pub proof fn every_partial_stack_passes(
+  stack: [Placement],
+  count: Int,
+  full: Inspection,
+  partial: Inspection,
+) {
+  require 0 <= count <= stack.size, is_built_upward(stack)
+  require full.is_verdict_on(stack), partial.is_verdict_on(stack[..count])
+  require full.passes()
+  claim partial.passes()
+
+  partial_loads_are_lighter(stack, count, full.loads, partial.loads)
+  prove every at in 0..count { is_within_limit(at, stack[at], partial.loads) } by {
+    limit = stack[at].carton.limit.units * full.loads.parts_per_gram.value()
+    mul_monotonic(full.loads.carried[at].value(), limit, partial.loads.parts_per_gram.value())
+  }
 }

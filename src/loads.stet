@@ -108,6 +108,23 @@ pub fn share_weight(stack: [Placement]) -> Loads {
   loads
 }
 
+// No carton carries more partway through loading than it does at the end.
+pub proof fn partial_loads_are_lighter(
+  stack: [Placement],
+  count: Int,
+  full: Loads,
+  partial: Loads,
+) {
+  require 0 <= count <= stack.size, is_built_upward(stack)
+  require is_shared_by_area(stack, full), is_shared_by_area(stack[..count], partial)
+  claim every at in 0..count {
+    partial.carried[at].value() * full.parts_per_gram.value()
+      <= full.carried[at].value() * partial.parts_per_gram.value()
+  } by {
+    presses_less(:carton(at), 0, stack, count, full, partial)
+  }
+}
+
 fn Loads.pass_down(edit self, at: Int, placed: Placement) {
   proved require 0 <= at < @carried.size, rests_before(at, placed.contacts)
   claim is_passed_down(at, placed, old self, self)

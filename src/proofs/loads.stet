@@ -239,3 +239,68 @@ proof fn same_pressing(support: Support, stack: [Placement], a: Loads, b: Loads,
 
   if first < stack.size { same_pressing(support, stack, a, b, first + 1) }
 }
+
+// ## Why a partial stack's loads are lighter
+// From the top down: if all that's above a carton presses no harder, then nor does that carton.
+
+proof fn presses_less(
+  support: Support,
+  first: Int,
+  stack: [Placement],
+  count: Int,
+  full: Loads,
+  partial: Loads,
+) {
+  require 0 <= count <= stack.size,
+    first >= 0,
+    is_built_upward(stack),
+    stack.size <= Size.max_items()
+  require is_shared_by_area(stack, full), is_shared_by_area(stack[..count], partial)
+  claim pressing_on(support, stack[..count], partial, first) * full.parts_per_gram.value()
+    <= pressing_on(support, stack, full, first) * partial.parts_per_gram.value()
+  decreases stack.size - first
+
+  if first < stack.size {
+    presses_less(support, first + 1, stack, count, full, partial)
+    area = area_on(support, stack[first].contacts)
+    at_end = pressure(full, first, stack[first]) * partial.parts_per_gram.value()
+    if first < count {
+      presses_less(:carton(first), first + 1, stack, count, full, partial)
+      only_later_cartons_press(first, 0, stack, full)
+      only_later_cartons_press(first, 0, stack[..count], partial)
+      partway = pressure(partial, first, stack[first]) * full.parts_per_gram.value()
+      prove gross_load(partial, first, stack[first]) * full.parts_per_gram.value()
+        <= gross_load(full, first, stack[first]) * partial.parts_per_gram.value()
+      if not stack[first].contacts.is_empty() {
+        supported = contact_area(stack[first])
+        multiply_both_sides(
+          pressure(partial, first, stack[first]) * supported,
+          gross_load(partial, first, stack[first]),
+          full.parts_per_gram.value(),
+        )
+        multiply_both_sides(
+          pressure(full, first, stack[first]) * supported,
+          gross_load(full, first, stack[first]),
+          partial.parts_per_gram.value(),
+        )
+        prove partway * supported <= at_end * supported
+      }
+
+      mul_monotonic(partway, at_end, area)
+    } else {
+      mul_nonnegative(at_end, area)
+    }
+  }
+}
+
+proof fn only_later_cartons_press(at: Size, first: Int, stack: [Placement], loads: Loads) {
+  require 0 <= first <= at + 1 <= stack.size, is_built_upward(stack)
+  claim pressing_on(:carton(at), stack, loads, first)
+    == pressing_on(:carton(at), stack, loads, at + 1)
+  decreases at + 1 - first
+
+  if first <= at {
+    area_needs_contact(:carton(at), stack[first].contacts)
+    only_later_cartons_press(at, first + 1, stack, loads)
+  }
+}
