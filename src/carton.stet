@@ -35,5 +35,9 @@ pub fn Carton.contact_with_deck(self, deck: Rect) -> Rect? {
 
 // Whether the two would take up some of the same space.
 pub fn Carton.collides_with(self, other: Carton) -> Bool {
+  claim result
+    == (max(@bottom, other.bottom) < min(@top, other.top)
+      and @footprint.shares_area(other.footprint))
+
   @bottom < other.top and other.bottom < @top and @footprint.overlap(other.footprint) is not none
 }

@@ -11,7 +11,7 @@ pub data Rect { left: Coordinate, right: Coordinate, back: Coordinate, front: Co
   where 1 <= right - left <= max_distance and 1 <= front - back <= max_distance
 
 pub fn Rect.area(self) -> Int {
-  claim result >= 1
+  claim result == (@right - @left) * (@front - @back) and result >= 1
 
   (@right - @left) * (@front - @back)
 }

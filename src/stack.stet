@@ -44,6 +44,11 @@ pub spec fn is_built_upward(stack: [Placement]) -> Bool {
 // Returns the cartons from the bottom up. Those at one height go from back to front, and then from
 // left to right, so that a loader at the front starts with the farthest.
 pub fn arrange(cartons: [Carton], deck: Rect) -> List<Placement> {
+  // A plan is refused only if some carton takes up the space of another, as well as its own.
+  claim if fails {
+    any one in cartons { cartons.count(other => other.collides_with(one)) >= 2 }
+  }
+
   // Every carton is placed once.
   claim if succeeds { is_permutation(result.map(placed => placed.carton), cartons) }
 
@@ -77,6 +82,9 @@ pub fn arrange(cartons: [Carton], deck: Rect) -> List<Placement> {
     invariant is_built_upward(stack)
 
     if stack.first_where(placed => placed.carton.collides_with(carton)) is some(placed) {
+      prove in_order[..count].count(other => other.collides_with(carton)) >= 1
+      prove in_order.count(other => other.collides_with(carton)) >= 2
+      prove cartons.has(carton) and cartons.count(other => other.collides_with(carton)) >= 2
       fail Collision { first: placed.carton.name, second: carton.name }
     }
 
