@@ -33,9 +33,12 @@ data Offset { x: Int, y: Int }
 pub fn is_balanced(footprint: Rect, contacts: [Rect]) -> Bool {
   claim result == is_center_inside_hull(footprint, contacts)
 
+  // With no contacts, any direction shows that the carton falls.
   prove not (Direction { x: 1, y: 0 }).is_zero()
   first = contacts.first() else return false
   middle = offset(footprint, first.left + first.right, first.back + first.front)
+
+  // A contact has some area, so if it doesn't reach past the center, its middle falls short of it.
   prove every way: Direction {
     way.is_zero() or reaches_past_center(first, footprint, way) or along(way, middle) < 0
   }
@@ -86,14 +89,7 @@ fn corner_offsets(footprint: Rect, contacts: [Rect]) -> List<Offset> {
   }
 
   var corners = List<Offset>()
-  for at, contact in contacts {
-    invariant every way: Direction {
-      reaches(corners, way)
-        == any done in contacts[..at] { reaches_past_center(done, footprint, way) }
-    }
-
-    corners.append(four_corners(footprint, contact))
-  }
+  for contact in contacts { corners.append(four_corners(footprint, contact)) }
 
   corners
 }

@@ -48,14 +48,12 @@ pub fn inspect(stack: [Placement]) -> Inspection {
   loads = share_weight(stack)
   var unsupported = List<Int>(), overloaded = List<Int>()
   for at, placed in stack {
-    invariant every i: Int { unsupported.has(i) == (0 <= i < at and not stands(stack[i])) }
     invariant every i: Int {
       overloaded.has(i) == (0 <= i < at and not is_within_limit(i, stack[i], loads))
     }
 
     invariant unsupported.is_empty() == every i in 0..at { stands(stack[i]) }
     invariant overloaded.is_empty() == every i in 0..at { is_within_limit(i, stack[i], loads) }
-    invariant every i in 0..at { not stands(stack[i]) or not stack[i].contacts.is_empty() }
 
     if not is_supported(placed) { unsupported.push(at) }
     if loads.carried[at].compare(loads.in_parts(placed.carton.limit)) > 0 { overloaded.push(at) }

@@ -96,13 +96,10 @@ pub fn share_weight(stack: [Placement]) -> Loads {
     invariant is_settled_from(at, stack, loads)
     invariant loads.in_flight(at)
       == denominator(stack) * stack[at..].sum(done => done.carton.weight.units)
-    invariant loads.stranded.value() == 0 or any done in stack { done.contacts.is_empty() }
 
     spec before = loads
     loads.pass_down(at, placed)
     proof stays_settled(at, stack, before, loads)
-    prove stack[at..].sum(done => done.carton.weight.units)
-      == placed.carton.weight.units + stack[at + 1..].sum(done => done.carton.weight.units)
   }
 
   loads

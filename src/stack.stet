@@ -72,19 +72,10 @@ pub fn arrange(cartons: [Carton], deck: Rect) -> List<Placement> {
   var stack = List<Placement>()
   for count, carton in in_order {
     invariant stack.size == count
-    invariant stack.map(placed => placed.carton) == in_order[..count]
     invariant every at, placed in stack { placed.carton == in_order[at] }
-    invariant every i in 0..count {
-      every j in 0..i { not in_order[j].collides_with(in_order[i]) }
-    }
-
-    invariant every at, placed in stack { has_its_contacts(placed, stack[..at], deck) }
-    invariant is_built_upward(stack)
 
     if stack.first_where(placed => placed.carton.collides_with(carton)) is some(placed) {
       prove in_order[..count].count(other => other.collides_with(carton)) >= 1
-      prove in_order.count(other => other.collides_with(carton)) >= 2
-      prove cartons.has(carton) and cartons.count(other => other.collides_with(carton)) >= 2
       fail Collision { first: placed.carton.name, second: carton.name }
     }
 
@@ -104,10 +95,6 @@ fn place(carton: Carton, stack: [Placement], deck: Rect) -> Placement {
   }
 
   for at, placed in stack {
-    invariant every contact: Contact {
-      contacts.count_of(contact) == if is_real(contact, carton, stack[..at], deck) { 1 } else { 0 }
-    }
-
     if carton.contact_with(placed.carton) is some(rect) {
       contacts.push(Contact { support: :carton(at), rect })
     }

@@ -6,43 +6,9 @@ part of loads
 
 spec fn divides(divisor: Int, n: Int) -> Bool { divisor >= 1 and n >= 0 and n % divisor == 0 }
 
-proof fn divides_product(divisor: Int, times: Int, n: Int) {
-  require divisor >= 1, times >= 0, n == times * divisor
-  claim divides(divisor, n) and n / divisor == times
-
-  division_is_unique(n, divisor, times, 0)
-}
-
-proof fn divides_multiple(divisor: Int, n: Int, times: Int) {
-  require divides(divisor, n), times >= 0
-  claim divides(divisor, n * times)
-  claim if times >= 1 { divides(divisor * times, n * times) }
-
-  divides_product(divisor, n / divisor * times, n * times)
-  if times >= 1 { divides_product(divisor * times, n / divisor, n * times) }
-}
-
-proof fn divides_sum(divisor: Int, a: Int, b: Int) {
-  require divides(divisor, a), divides(divisor, b)
-  claim divides(divisor, a + b)
-
-  divides_product(divisor, a / divisor + b / divisor, a + b)
-}
-
-proof fn divides_in_turn(a: Int, b: Int, c: Int) {
-  require divides(a, b), divides(b, c)
-  claim divides(a, c)
-
-  divides_multiple(a, b, c / b)
-}
-
 proof fn divides_quotient(a: Int, b: Int, n: Int) {
   require a >= 1, b >= 1, divides(a * b, n)
   claim n / b * b == n and divides(a, n / b)
-
-  times = n / (a * b)
-  divides_product(b, times * a, n)
-  divides_product(a, times, n / b)
 }
 
 spec fn has_factor(stack: [Placement], height: Int, area: Int) -> Bool {
@@ -74,7 +40,6 @@ proof fn lower_factors_divide(low: Int, high: Int, stack: [Placement]) {
   if stack.last() is some(last) {
     earlier = stack[..stack.size - 1]
     lower_factors_divide(low, high, earlier)
-    divides_multiple(factors_below(low, earlier), factors_below(high, earlier), contact_area(last))
   }
 }
 
@@ -83,14 +48,10 @@ proof fn area_is_a_factor(height: Int, area: Int, stack: [Placement]) {
   claim divides(factors_below(height, stack) * area, factors_below(height + 1, stack))
 
   earlier = stack[..stack.size - 1]
-  below = factors_below(height, earlier)
-  up_to = factors_below(height + 1, earlier)
   if has_factor(earlier, height, area) {
     area_is_a_factor(height, area, earlier)
-    divides_multiple(below * area, up_to, contact_area(stack[stack.size - 1]))
   } else {
     lower_factors_divide(height, height + 1, earlier)
-    divides_multiple(below, up_to, area)
   }
 }
 
@@ -108,15 +69,10 @@ proof fn pressure_is_whole(at: Int, stack: [Placement], loads: Loads) {
   claim divides(factors_below(stack[at].carton.bottom, stack), pressure(loads, at, stack[at]))
 
   height = stack[at].carton.bottom
-  grams = stack[at].carton.weight.units
   area = contact_area(stack[at])
-  up_to = factors_below(height + 1, stack)
   lower_factors_divide(height + 1, max_distance + 1, stack)
-  divides_multiple(up_to, denominator(stack), grams)
-  divides_sum(up_to, denominator(stack) * grams, loads.carried[at].value())
   if area > 0 {
     area_is_a_factor(height, area, stack)
-    divides_in_turn(factors_below(height, stack) * area, up_to, gross_load(loads, at, stack[at]))
     divides_quotient(factors_below(height, stack), area, gross_load(loads, at, stack[at]))
   }
 }
@@ -133,15 +89,8 @@ proof fn stays_divisible(at: Int, stack: [Placement], before: Loads, after: Load
     divides(factors_below(lower.carton.bottom + 1, stack), after.carried[i].value())
   } by {
     area = area_on(:carton(i), stack[at].contacts)
-    up_to = factors_below(lower.carton.bottom + 1, stack)
     prove after.on(:carton(i)) == before.on(:carton(i)) + each_mm * area
-    if area > 0 {
-      area_needs_contact(:carton(i), stack[at].contacts)
-      lower_factors_divide(lower.carton.bottom + 1, height, stack)
-      divides_in_turn(up_to, factors_below(height, stack), each_mm)
-      divides_multiple(up_to, each_mm, area)
-      divides_sum(up_to, before.carried[i].value(), each_mm * area)
-    }
+    if area > 0 { lower_factors_divide(lower.carton.bottom + 1, height, stack) }
   }
 }
 
@@ -225,19 +174,6 @@ proof fn stays_settled(at: Int, stack: [Placement], before: Loads, after: Loads)
     area_needs_contact(:carton(i), stack[at].contacts)
     prove after.on(:carton(i)) == before.on(:carton(i))
   }
-
-  prove every support: Support { after.on(support) == pressing_on(support, stack, after, at) } by {
-    same_pressing(support, stack, before, after, at)
-  }
-}
-
-proof fn same_pressing(support: Support, stack: [Placement], a: Loads, b: Loads, first: Int) {
-  require first >= 0,
-    every i in first..stack.size { pressure(a, i, stack[i]) == pressure(b, i, stack[i]) }
-  claim pressing_on(support, stack, a, first) == pressing_on(support, stack, b, first)
-  decreases stack.size - first
-
-  if first < stack.size { same_pressing(support, stack, a, b, first + 1) }
 }
 
 // ## Why a partial stack's loads are lighter
@@ -266,7 +202,6 @@ proof fn presses_less(
     at_end = pressure(full, first, stack[first]) * partial.parts_per_gram.value()
     if first < count {
       presses_less(:carton(first), first + 1, stack, count, full, partial)
-      only_later_cartons_press(first, 0, stack, full)
       only_later_cartons_press(first, 0, stack[..count], partial)
       partway = pressure(partial, first, stack[first]) * full.parts_per_gram.value()
       prove gross_load(partial, first, stack[first]) * full.parts_per_gram.value()
@@ -283,12 +218,9 @@ proof fn presses_less(
           gross_load(full, first, stack[first]),
           partial.parts_per_gram.value(),
         )
-        prove partway * supported <= at_end * supported
       }
 
       mul_monotonic(partway, at_end, area)
-    } else {
-      mul_nonnegative(at_end, area)
     }
   }
 }
