@@ -79,7 +79,12 @@ fn read_millimeters(row: csv.Reader, column: Column, lowest: Int) -> Int {
 }
 
 fn read_weight(row: csv.Reader, column: Column) -> Weight {
-  if Kilograms.read(cell(row, column)) is some(weight) and weight >= 0 { return weight }
+  text = cell(row, column)
+  if Kilograms.read(text) is some(weight) and weight >= 0 { return weight }
+  if text.to_float() is some(roughly) and roughly * 1000.0 >= F64(Int.max_value()) {
+    fail invalid(row, "{column.name} is too large")
+  }
+
   fail invalid(row, "{column.name} must be kilograms, 0 or more, with at most 3 decimal places")
 }
 

@@ -38,6 +38,7 @@ test "a bad row is refused with its line and the reason" {
     ("b,0,1000000000,0,1,1,1,1,1", "y plus width can't be more than 1000000000"),
     ("b,0,0,0,1,1,1,-0.001,1", "weight {kilograms}"),
     ("b,0,0,0,1,1,1,0.0005,1", "weight {kilograms}"),
+    ("b,0,0,0,1,1,1,1,9223372036854776", "limit is too large"),
     ("b,0,0,0,1,1,1,1,", "limit {kilograms}"),
     ("\"b,0,0,0,1,1,1,1,1", "a quote isn't closed"),
   ]
