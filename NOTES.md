@@ -19,3 +19,20 @@
    edge, it fails.
 6. A carton is called overloaded exactly when it carries more than its limit, however slightly,
    with weight shared by contact area.
+
+## Other rules
+- Heights have to match exactly. A gap of 1 mm gives no support, and cartons that overlap by 1 mm
+  make the plan invalid.
+- The pallet's deck is solid and has no load limit. It supports only what's over it, by the same
+  test of balance as a carton.
+- A carton that's unbalanced or overloaded still passes its weight to whatever it rests on.
+- The order is by height, then back to front, then left to right, whatever the order of the rows.
+- An overhang past a carton's supports is measured from the outermost one on that side. A gap
+  between supports isn't an overhang.
+- A plan is comma-separated UTF-8. Its columns may be in any order and case. Other columns, blank
+  rows and spaces around a cell are ignored.
+- A name can't be blank or have control characters, and names that differ only in case are the same.
+- A weight or a limit may be 0, but not blank. A plan with a header and no cartons passes.
+- Only the first mistake in an invalid plan is reported.
+- So that the arithmetic fits, a size or a coordinate is at most 1,000 km, and a weight or a limit
+  is under 2^63 grams. There's no limit on the number of cartons.
