@@ -5,6 +5,7 @@ import random
 import ./carton { Carton, Kilograms }
 import ./geometry { Rect }
 import ./inspection { inspect }
+import ./overhang { Overhang, past_pallet, past_supports }
 import ./stack { arrange }
 
 const deck = Rect { left: 0, right: 6, back: 0, front: 5 }
@@ -85,6 +86,26 @@ fn is_sound(all: [Carton]) -> Bool {
   all.all(each => stands(each, all) and not is_crushed(each, all))
 }
 
+fn supports_of(carton: Carton, all: [Carton]) -> List<Carton> {
+  all.filter(other => not squares_on(carton, other.footprint, other.top).is_empty())
+}
+
+// Counts the carton's rows of squares that are beyond every square of the bases, on each side.
+fn overhangs(carton: Carton, bases: [Rect]) -> List<Overhang> {
+  if bases.is_empty() { return [] }
+  under = bases.flat_map(base => squares(base))
+  xs = Set.of(squares(carton.footprint).map(square => square.0))
+  ys = Set.of(squares(carton.footprint).map(square => square.1))
+  sides: List<Overhang> = [
+    Overhang { side: :left, distance: xs.count(x => under.all(square => x < square.0)) },
+    Overhang { side: :right, distance: xs.count(x => under.all(square => x > square.0)) },
+    Overhang { side: :back, distance: ys.count(y => under.all(square => y < square.1)) },
+    Overhang { side: :front, distance: ys.count(y => under.all(square => y > square.1)) },
+  ]
+
+  sides.filter(each => each.distance > 0)
+}
+
 // Returns a carton that's dropped onto the others, and now and then stops just short of them.
 fn dropped(edit rng: random.Rng, others: [Carton]) -> Carton {
   left = rng.below(6) - 1
@@ -138,6 +159,15 @@ test "the loads and the faults match the model" (seed: u64, only_sound: Bool) {
 
   ended = Grams { over: found.loads.on_pallet.add(found.loads.stranded), under }
   expect ended.compare(whole(cartons.sum(each => each.weight.units))) == 0
+}
+
+test "the overhangs match the model" (seed: u64, only_sound: Bool) {
+  cartons = random_stack(seed, only_sound)
+  for placed in arrange(cartons, deck) {
+    below = supports_of(placed.carton, cartons).map(support => support.footprint)
+    expect past_pallet(placed, deck) == overhangs(placed.carton, [deck])
+    expect past_supports(placed) == overhangs(placed.carton, below)
+  }
 }
 
 test "the model and the program pass a sound stack wherever the loader stops" (seed: u64) {
