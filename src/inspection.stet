@@ -1,7 +1,9 @@
 // Decides whether a stack passes, and if not, which cartons are at fault.
 import ./balance
+import ./carton { Carton }
+import ./geometry { Rect }
 import ./loads { Loads, is_shared_by_area, partial_loads_are_lighter, share_weight }
-import ./stack { Placement, is_built_upward }
+import ./stack { Placement, arrange, is_built_upward, partial_plan_is_a_prefix }
 
 // Cartons are given by their positions in the loading order.
 pub data Inspection { loads: Loads, unsupported: List<Int>, overloaded: List<Int> }
@@ -69,8 +71,29 @@ fn is_supported(placed: Placement) -> Bool {
   balance.is_balanced(placed.carton.footprint, placed.contacts.map(contact => contact.rect))
 }
 
-// A stack that passes also passes wherever the loader stops, so only the whole one is inspected.
-// `arrange` claims that its order is built upward, and that each prefix has its own true contacts.
+// If a plan passes, so does a plan of just the first `count` cartons in its loading order, whatever
+// the order of that plan's rows. So only the whole stack has to be inspected.
+pub proof fn every_partial_plan_passes(
+  cartons: [Carton],
+  deck: Rect,
+  stack: [Placement],
+  count: Int,
+  loaded: [Carton],
+) {
+  require arrange(cartons, deck) returns whole and whole == stack
+  require inspect(stack).passes()
+  require 0 <= count <= stack.size
+  require is_permutation(loaded, stack[..count].map(placed => placed.carton))
+  claim arrange(loaded, deck) == stack[..count]
+  claim if inspect(stack[..count]) returns partial { partial.passes() }
+
+  partial_plan_is_a_prefix(cartons, deck, stack, count, loaded)
+  if inspect(stack) returns full and inspect(stack[..count]) returns partial {
+    every_partial_stack_passes(stack, count, full, partial)
+  }
+}
+
+// A stack that passes also passes wherever the loader stops.
 pub proof fn every_partial_stack_passes(
   stack: [Placement],
   count: Int,

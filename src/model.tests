@@ -182,3 +182,13 @@ test "the order of a plan's rows doesn't matter" (seed: u64) {
   cartons = random_stack(seed, false)
   expect arrange(cartons, deck) == arrange(cartons.reversed(), deck)
 }
+
+test "a plan of just the first cartons, in any order, gives that much of the stack" (seed: u64) {
+  stack = arrange(random_stack(seed, false), deck)
+  var rng = random.new(seed)
+  for count in 0..=stack.size {
+    var loaded = stack[..count].map(placed => placed.carton)
+    rng.shuffle(edit loaded)
+    expect arrange(loaded, deck) == stack[..count]
+  }
+}

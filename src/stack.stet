@@ -2,6 +2,8 @@
 import ./carton { Carton }
 import ./geometry { Rect }
 
+part proofs/stack
+
 // What a carton can rest on. Another carton is given by its position in the loading order.
 pub type Support = pallet | carton(Size)
 
@@ -41,6 +43,28 @@ pub spec fn is_built_upward(stack: [Placement]) -> Bool {
   }
 }
 
+// Lower cartons go first, then those farther back, and then those farther left.
+pub spec fn goes_before(one: Carton, other: Carton) -> Bool {
+  if one.bottom != other.bottom { return one.bottom < other.bottom }
+  if one.footprint.back != other.footprint.back { return one.footprint.back < other.footprint.back }
+  one.footprint.left < other.footprint.left
+}
+
+pub spec fn Contact.is_listed_before(self, other: Contact) -> Bool {
+  :carton(later) = other.support else return false
+  :carton(earlier) = @support else return true
+  earlier < later
+}
+
+// Whether the cartons are in loading order, and each lists its contacts in that order too.
+pub spec fn is_arranged(stack: [Placement], deck: Rect) -> Bool {
+  every at, placed in stack {
+    has_its_contacts(placed, stack[..at], deck)
+      and placed.contacts.strictly_sorted((one, other) => one.is_listed_before(other))
+      and every i in 0..at { goes_before(stack[i].carton, placed.carton) }
+  }
+}
+
 // Returns the cartons from the bottom up. Those at one height go from back to front, and then from
 // left to right, so that a loader at the front starts with the farthest.
 pub fn arrange(cartons: [Carton], deck: Rect) -> List<Placement> {
@@ -67,6 +91,7 @@ pub fn arrange(cartons: [Carton], deck: Rect) -> List<Placement> {
   }
 
   claim if succeeds { is_built_upward(result) }
+  claim if succeeds { is_arranged(result, deck) }
 
   in_order = cartons.sorted_by(each => (each.bottom, each.footprint.back, each.footprint.left))
   var stack = List<Placement>()
@@ -85,9 +110,33 @@ pub fn arrange(cartons: [Carton], deck: Rect) -> List<Placement> {
   stack
 }
 
+// Given just the first cartons of an order, with their rows in any order, `arrange` accepts them
+// and returns that much of the same stack. With all of them, this says that the rows' order is
+// ignored.
+pub proof fn partial_plan_is_a_prefix(
+  cartons: [Carton],
+  deck: Rect,
+  stack: [Placement],
+  count: Int,
+  loaded: [Carton],
+) {
+  require arrange(cartons, deck) returns whole and whole == stack
+  require 0 <= count <= stack.size
+  require is_permutation(loaded, stack[..count].map(placed => placed.carton))
+  claim arrange(loaded, deck) == stack[..count]
+
+  prefix_is_arranged(stack, count, deck)
+  prove every one in loaded { loaded.count(other => other.collides_with(one)) <= 1 } by {
+    collides_only_with_itself(one, loaded, stack[..count].map(placed => placed.carton))
+  }
+
+  if arrange(loaded, deck) returns partial { one_arrangement(partial, stack[..count], deck) }
+}
+
 fn place(carton: Carton, stack: [Placement], deck: Rect) -> Placement {
   claim result.carton == carton and has_its_contacts(result, stack, deck)
   claim every contact in result.contacts { is_real(contact, carton, stack, deck) }
+  claim result.contacts.strictly_sorted((one, other) => one.is_listed_before(other))
 
   var contacts = List<Contact>()
   if carton.contact_with_deck(deck) is some(rect) {
