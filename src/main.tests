@@ -1,5 +1,8 @@
 // These tests run the real main on a simulated machine.
 import server/scenarios { CommandResult, run_command }
+import ./carton { Carton, Kilograms }
+import ./model
+import ./model_report
 
 const header = "name,x,y,z,length,width,height,weight,limit\n"
 
@@ -135,5 +138,52 @@ test "the pallet needs a length and a width" with scenarios {
   with_tool(() => {
     ended = run_command(arguments, input: header)
     expect ended.exit_code == 2 and ended.stdout == "" and ended.stderr.contains("--pallet")
+  })
+}
+
+// The model's weights are a few grams. These factors give them every kind of decimal place, and
+// totals that are too large for 64 bits.
+fn drawn_stack(seed: u64, only_sound: Bool) -> List<Carton> {
+  factors = [1, 10, 37, 250, 1000, 1001, 600_000_000_000_000_001]
+  factor = factors[Int(seed % 7)]
+  model.random_stack(seed, only_sound).map(carton => Carton {
+    ..carton,
+    weight: Kilograms.units(carton.weight.units * factor),
+    limit: Kilograms.units(carton.limit.units * factor),
+  })
+}
+
+fn check_drawn(cartons: [Carton], options: Str) -> CommandResult {
+  rows = cartons.map(carton => {
+    base = carton.footprint
+    corner = "{base.left},{base.back},{carton.bottom}"
+    size = "{base.right - base.left},{base.front - base.back},{carton.top - carton.bottom}"
+    "{carton.name},{corner},{size},{carton.weight},{carton.limit}\n"
+  })
+
+  run_command(
+    "--pallet {model.deck.right}x{model.deck.front} {options}",
+    input: header + rows.join(""),
+  )
+}
+
+// A table's columns are two or more spaces apart.
+fn cells(line: Str) -> List<Text> {
+  line.split_text("  ").map(cell => "{cell.trim()}").filter(cell => not cell.is_empty())
+}
+
+test "the whole report and the exit code match the model" (
+  seed: u64,
+  only_sound: Bool,
+  contacts: Bool,
+) with scenarios {
+  cartons = drawn_stack(seed, only_sound)
+  expected = model_report.lines(cartons)
+    + if contacts { model_report.contact_lines(cartons) } else { [] }
+  with_tool(() => {
+    ended = check_drawn(cartons, if contacts { "--contacts" } else { "" })
+    expect ended.stdout.lines().map(line => cells(line).join(" | ")) == expected
+    expect ended.exit_code == if model.is_sound(cartons) { 0 } else { 1 }
+    expect ended.stderr == ""
   })
 }

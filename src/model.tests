@@ -8,24 +8,24 @@ import ./inspection { inspect }
 import ./overhang { Overhang, past_pallet, past_supports }
 import ./stack { arrange }
 
-const deck = Rect { left: 0, right: 6, back: 0, front: 5 }
+pub const deck = Rect { left: 0, right: 6, back: 0, front: 5 }
 const max_side = 5
 
-data Grams { over: Integer, under: Integer }
+pub data Grams { over: Integer, under: Integer }
 
-fn whole(grams: Int) -> Grams {
+pub fn whole(grams: Int) -> Grams {
   Grams { over: Integer.from_int(grams), under: Integer.from_int(1) }
 }
 
-fn Grams.plus(self, other: Grams) -> Grams {
+pub fn Grams.plus(self, other: Grams) -> Grams {
   Grams { over: @over.mul(other.under).add(other.over.mul(@under)), under: @under.mul(other.under) }
 }
 
-fn Grams.share(self, part: Int, total: Int) -> Grams {
+pub fn Grams.share(self, part: Int, total: Int) -> Grams {
   Grams { over: @over.mul_int(part), under: @under.mul_int(total) }
 }
 
-fn Grams.compare(self, other: Grams) -> Int {
+pub fn Grams.compare(self, other: Grams) -> Int {
   @over.mul(other.under).compare(other.over.mul(@under))
 }
 
@@ -38,19 +38,19 @@ fn squares(rect: Rect) -> List<(Int, Int)> {
   all
 }
 
-fn squares_on(carton: Carton, surface: Rect, z: Int) -> List<(Int, Int)> {
+pub fn squares_on(carton: Carton, surface: Rect, z: Int) -> List<(Int, Int)> {
   if carton.bottom != z { return [] }
   squares(carton.footprint).filter(square => squares(surface).has(square))
 }
 
-fn held_squares(carton: Carton, all: [Carton]) -> List<(Int, Int)> {
+pub fn held_squares(carton: Carton, all: [Carton]) -> List<(Int, Int)> {
   squares_on(carton, deck, 0)
     + all.flat_map(other => squares_on(carton, other.footprint, other.top))
 }
 
 // A point is strictly inside a hull if the hull reaches past it in every direction. These
 // directions include the one straight out through any edge that such a small hull can have.
-fn stands(carton: Carton, all: [Carton]) -> Bool {
+pub fn stands(carton: Carton, all: [Carton]) -> Bool {
   base = carton.footprint
   held = held_squares(carton, all)
   for dx in -max_side..=max_side {
@@ -66,7 +66,7 @@ fn stands(carton: Carton, all: [Carton]) -> Bool {
   true
 }
 
-fn carried_by(carton: Carton, all: [Carton]) -> Grams {
+pub fn carried_by(carton: Carton, all: [Carton]) -> Grams {
   var total = whole(0)
   for upper in all {
     touching = squares_on(upper, carton.footprint, carton.top).size
@@ -78,20 +78,20 @@ fn carried_by(carton: Carton, all: [Carton]) -> Grams {
   total
 }
 
-fn is_crushed(carton: Carton, all: [Carton]) -> Bool {
+pub fn is_crushed(carton: Carton, all: [Carton]) -> Bool {
   carried_by(carton, all).compare(whole(carton.limit.units)) > 0
 }
 
-fn is_sound(all: [Carton]) -> Bool {
+pub fn is_sound(all: [Carton]) -> Bool {
   all.all(each => stands(each, all) and not is_crushed(each, all))
 }
 
-fn supports_of(carton: Carton, all: [Carton]) -> List<Carton> {
+pub fn supports_of(carton: Carton, all: [Carton]) -> List<Carton> {
   all.filter(other => not squares_on(carton, other.footprint, other.top).is_empty())
 }
 
 // Counts the carton's rows of squares that are beyond every square of the bases, on each side.
-fn overhangs(carton: Carton, bases: [Rect]) -> List<Overhang> {
+pub fn overhangs(carton: Carton, bases: [Rect]) -> List<Overhang> {
   if bases.is_empty() { return [] }
   under = bases.flat_map(base => squares(base))
   xs = Set.of(squares(carton.footprint).map(square => square.0))
@@ -122,7 +122,7 @@ fn dropped(edit rng: random.Rng, others: [Carton]) -> Carton {
   gap = if rng.below(12) == 0 { 1 } else { 0 }
   bottom = (below.map(other => Int(other.top)).max() else 0) + gap
   Carton {
-    name: "{others.size}",
+    name: "c{others.size}",
     footprint,
     bottom,
     top: bottom + if rng.below(5) == 0 { 2 } else { 1 },
@@ -132,7 +132,7 @@ fn dropped(edit rng: random.Rng, others: [Carton]) -> Carton {
 }
 
 // With `only_sound`, leaves out each carton that would make the stack fail.
-fn random_stack(seed: u64, only_sound: Bool) -> List<Carton> {
+pub fn random_stack(seed: u64, only_sound: Bool) -> List<Carton> {
   var rng = random.new(seed), cartons = List<Carton>()
   for _ in 0..rng.below(16) {
     cartons.push(dropped(edit rng, cartons))
