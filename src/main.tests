@@ -1,7 +1,8 @@
 // These tests run the real main on a simulated machine.
+import big { Integer }
 import server/scenarios { CommandResult, run_command }
 import ./carton { Carton, Kilograms }
-import ./model
+import ./model { Grams, whole }
 import ./model_report
 
 const header = "name,x,y,z,length,width,height,weight,limit\n"
@@ -110,6 +111,15 @@ test "--contacts adds the rectangles, with loads that add up exactly" with scena
   })
 }
 
+test "a load just over its limit is never printed as equal to it" with scenarios {
+  rows = ["a,0,0,0,999,9,9,1,9", "b,999,0,0,1,9,9,1,0.001", "lid,0,0,9,1000,9,9,1.001,0"]
+  with_tool(() => {
+    ended = check_rows(rows)
+    expect ended.exit_code == 1
+    expect ended.stdout.contains("b carries ~0.002 kg, over its limit of 0.001 kg\n")
+  })
+}
+
 test "a plan with no cartons passes" with scenarios {
   with_tool(() => {
     expect check_rows([]).stdout.starts_with("PASS: 0 cartons\nTotal weight: 0 kg\n")
@@ -185,5 +195,92 @@ test "the whole report and the exit code match the model" (
     expect ended.stdout.lines().map(line => cells(line).join(" | ")) == expected
     expect ended.exit_code == if model.is_sound(cartons) { 0 } else { 1 }
     expect ended.stderr == ""
+  })
+}
+
+// The tests below ask the model for no answers, and check what's printed against itself.
+
+// Returns the cells of each row in one of the report's tables, without the headings.
+fn table_rows(report: Str, title: Str) -> List<List<Text>> {
+  (_, some(rest)) = report.cut_text("{title} (mm, kg):\n") else panic("there's no such table")
+  rest.cut_text("\n\n").0.lines()[1..].map(line => cells(line))
+}
+
+// Reads kilograms as they're printed, such as 12, 2.5, ~8.334 or 25/3.
+fn read_load(text: Str) -> Grams {
+  (number, under) = text.trim_prefix("~").cut('/')
+  (kilograms, places) = number.cut('.')
+  Grams {
+    over: read_big("{kilograms}{(places else "").pad_end(3, '0')}"),
+    under: read_big(under else "1"),
+  }
+}
+
+fn read_big(text: Str) -> Integer {
+  Integer.parse_decimal(text) else panic("that isn't a number")
+}
+
+// Returns the load on the line that starts with `label`, or 0 if there's none.
+fn summary_load(report: Str, label: Str) -> Text {
+  (_, some(rest)) = report.cut_text("\n{label}: ") else return "0"
+  rest.cut(' ').0
+}
+
+// Adds up the loads that --contacts lists on one support.
+fn listed_on(support: Str, report: Str) -> Grams {
+  var total = whole(0)
+  for row in table_rows(report, "Contacts") {
+    if row[1] == support { total = total.plus(read_load(row[6])) }
+  }
+
+  total
+}
+
+// A load is printed exactly, or else has a ~ and is less than a gram too high.
+fn shows(printed: Str, load: Grams) -> Bool {
+  shown = read_load(printed)
+  if not printed.starts_with("~") { return shown.compare(load) == 0 }
+  shown.compare(load) > 0 and shown.compare(load.plus(whole(1))) < 0
+}
+
+test "the printed loads on the pallet add up to the printed total" (seed: u64, only_sound: Bool)
+    with scenarios {
+  cartons = drawn_stack(seed, only_sound)
+  var weight = whole(0)
+  for carton in cartons { weight = weight.plus(whole(carton.weight.units)) }
+
+  with_tool(() => {
+    report = check_drawn(cartons, "--contacts").stdout
+    total = summary_load(report, "Total weight")
+    on_pallet = listed_on("the pallet", report)
+    expect shows(total, weight) and not total.starts_with("~")
+    expect shows(summary_load(report, "Load on the pallet"), on_pallet)
+    if report.contains(" rests on nothing\n") {
+      expect shows(summary_load(report, "Resting on nothing"), weight.plus(on_pallet.share(-1, 1)))
+    } else {
+      expect on_pallet.compare(read_load(total)) == 0 and not report.contains("Resting on nothing")
+    }
+  })
+}
+
+test "a loader who follows the printed order can stop at any step" (seed: u64) with scenarios {
+  cartons = drawn_stack(seed, true)
+  with_tool(() => {
+    report = check_drawn(cartons, "--contacts").stdout
+    var loaded = List<Carton>()
+    for row in table_rows(report, "Loading order") {
+      [_, name, _, _, _, carries, limit, rests_on] = row else panic("a step has eight cells")
+      for support in rests_on.split_text(", ") {
+        expect support == "the pallet" or loaded.any(carton => carton.name == support)
+      }
+
+      expect shows(carries, listed_on(name, report))
+      expect read_load(carries).compare(read_load(limit)) <= 0
+      loaded.extend(cartons.filter(carton => carton.name == name))
+      expect check_drawn(loaded, "").exit_code == 0
+    }
+
+    expect loaded.sorted_by(carton => carton.name[..])
+      == cartons.sorted_by(carton => carton.name[..])
   })
 }
