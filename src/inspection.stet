@@ -29,6 +29,13 @@ spec fn Inspection.is_verdict_on(self, stack: [Placement]) -> Bool {
       == every at, placed in stack { stands(placed) and is_within_limit(at, placed, @loads) }
 }
 
+// If the stack passes, all of its weight reaches the pallet.
+pub spec fn Inspection.keeps_weight_of(self, stack: [Placement]) -> Bool {
+  total = @loads.parts_per_gram.value() * stack.sum(placed => placed.carton.weight.units)
+  @loads.parts_per_gram.value() >= 1
+    and (not @passes() or (@loads.on_pallet.value() == total and @loads.stranded.value() == 0))
+}
+
 pub fn inspect(stack: [Placement]) -> Inspection {
   proved require is_built_upward(stack)
   claim result.is_verdict_on(stack)
@@ -42,10 +49,7 @@ pub fn inspect(stack: [Placement]) -> Inspection {
     every placed in stack { not placed.contacts.is_empty() }
   }
 
-  claim if result.passes() {
-    result.loads.on_pallet.value()
-      == result.loads.parts_per_gram.value() * stack.sum(placed => placed.carton.weight.units)
-  }
+  claim result.keeps_weight_of(stack)
 
   loads = share_weight(stack)
   var unsupported = List<Int>(), overloaded = List<Int>()

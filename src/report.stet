@@ -8,7 +8,42 @@ import ./loads { Loads }
 import ./overhang { Overhang }
 import ./stack { Placement, Support }
 
+// Kilograms in decimal, with no zeros at the end of the decimal places.
+pub spec fn kilogram_text(grams: Int) -> [u8] {
+  opaque
+
+  whole = signed_decimal(grams / 1000)
+  if grams % 1000 == 0 { return whole }
+  if grams % 100 == 0 { return whole + "." + zero_padded(grams % 1000 / 100, 1) }
+  if grams % 10 == 0 { return whole + "." + zero_padded(grams % 1000 / 10, 2) }
+  whole + "." + zero_padded(grams % 1000, 3)
+}
+
+// How the report on a stack that passes begins: the pallet bears just what the cartons weigh.
+pub spec fn passing_summary(stack: [Placement]) -> [u8] {
+  weight = kilogram_text(stack.sum(placed => placed.carton.weight.units))
+  noun = if stack.size == 1 { "carton" } else { "cartons" }
+  "PASS: "
+    + decimal_with_commas(stack.size)
+    + " "
+    + noun
+    + "\n"
+    + "Total weight: "
+    + weight
+    + " kg\n"
+    + "Load on the pallet: "
+    + weight
+    + " kg\n"
+}
+
+pub spec fn states_verdict(report: [u8], stack: [Placement], passes: Bool) -> Bool {
+  if passes { passing_summary(stack).is_prefix_of(report) } else { "FAIL: ".is_prefix_of(report) }
+}
+
 pub fn describe(stack: [Placement], deck: Rect, found: Inspection) -> Text {
+  proved require found.keeps_weight_of(stack)
+  claim states_verdict(result, stack, found.passes())
+
   loads = found.loads
   sections = [
     summary(stack, found),
@@ -50,14 +85,29 @@ pub fn describe_contacts(stack: [Placement], loads: Loads) -> Text {
 }
 
 fn summary(stack: [Placement], found: Inspection) -> Text {
+  proved require found.keeps_weight_of(stack)
+  claim states_verdict(result, stack, found.passes())
+
   loads = found.loads
   var total = Integer.from_int(0)
-  for placed in stack { total = total.add(loads.in_parts(placed.carton.weight)) }
+  for at, placed in stack {
+    invariant total.value()
+      == loads.parts_per_gram.value() * stack[..at].sum(done => done.carton.weight.units)
+
+    total = total.add(loads.in_parts(placed.carton.weight))
+  }
+
+  spec grams = stack.sum(placed => placed.carton.weight.units)
+  prove grams >= 0
+  prove rounded_up_text(total.value(), loads.parts_per_gram.value()) == kilogram_text(grams) by {
+    whole_grams_are_not_rounded(grams, loads.parts_per_gram.value())
+  }
 
   verdict = if found.passes() { "PASS" } else { "FAIL" }
   var text = "{verdict}: {stack.size.with_noun("carton", "cartons")}\n"
   text += "Total weight: {kilograms(total, loads)} kg\n"
   text += "Load on the pallet: {kilograms(loads.on_pallet, loads)} kg\n"
+  prove if found.passes() { text == passing_summary(stack) }
   if not loads.stranded.is_zero() {
     text += "Resting on nothing: {kilograms(loads.stranded, loads)} kg\n"
   }
@@ -129,8 +179,24 @@ fn section(title: Str, lines: [Text]) -> Text {
   "{title}:\n" + lines.map(line => "  {line}\n").join("")
 }
 
+spec fn rounded_up_text(parts: Int, parts_per_gram: Int) -> [u8] {
+  require parts_per_gram >= 1
+
+  grams = kilogram_text(parts.ceil_div(parts_per_gram))
+  if parts % parts_per_gram == 0 { grams } else { "~" + grams }
+}
+
+proof fn whole_grams_are_not_rounded(grams: Int, parts_per_gram: Int) {
+  require grams >= 0, parts_per_gram >= 1
+  claim rounded_up_text(parts_per_gram * grams, parts_per_gram) == kilogram_text(grams)
+}
+
 // A load that isn't whole grams gets a ~. It's rounded up, so an overload always shows as one.
 fn kilograms(parts: Integer, loads: Loads) -> Text {
+  claim if parts.value() >= 0 and loads.parts_per_gram.value() >= 1 {
+    result == rounded_up_text(parts.value(), loads.parts_per_gram.value())
+  }
+
   division = divide(parts, loads.parts_per_gram)
   if division.remainder.is_zero() { return grams_as_kilograms(division.quotient) }
   "~" + grams_as_kilograms(division.quotient.add_int(1))
@@ -145,13 +211,30 @@ fn exact_kilograms(parts: Integer, loads: Loads) -> Text {
   "{divide(parts, common).quotient}/{divide(kilogram, common).quotient}"
 }
 
-fn plain(weight: Weight) -> Text { grams_as_kilograms(Integer.from_int(weight.units)) }
+fn plain(weight: Weight) -> Text {
+  claim result == kilogram_text(weight.units)
+
+  grams_as_kilograms(Integer.from_int(weight.units))
+}
 
 // A total may be too large for a Weight.
 fn grams_as_kilograms(grams: Integer) -> Text {
-  var digits = grams.decimal().pad_start(4, '0')
-  digits.insert(digits.size - 3, ".")
-  digits.without_trailing_zeros()
+  claim if grams.value() >= 0 { result == kilogram_text(grams.value()) }
+
+  division = divide(grams, Integer.from_int(1000))
+  whole = division.quotient.decimal()
+  var fraction = division.remainder.to_int() else panic("a remainder is under 1,000"), places = 3
+  if fraction == 0 { return whole }
+  while fraction % 10 == 0 {
+    invariant (places == 3 and fraction == grams.value().floor_mod(1000))
+      or (places == 2 and 10 * fraction == grams.value().floor_mod(1000))
+      or (places == 1 and 100 * fraction == grams.value().floor_mod(1000))
+
+    fraction /= 10
+    places -= 1
+  }
+
+  "{whole}.{fraction.zero_pad(places)}"
 }
 
 fn divide(dividend: Integer, divisor: Integer) -> big.Division {
