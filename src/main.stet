@@ -37,6 +37,24 @@ PalletSize is Shown, FromText {
 
 // Prints the report, and returns whether the stack passes.
 fn run(options: Options) -> Bool {
+  // What's returned and what's printed are the verdict on the cartons that were read, on this
+  // pallet.
+  claim if succeeds {
+    any plan.read_cartons(_) returned cartons {
+      any arrange(arranged, deck) returned stack {
+        arranged == cartons
+          and deck
+            == Rect { left: 0, right: options.pallet.length, back: 0, front: options.pallet.width }
+          and result == inspect(stack).passes()
+          and io.printed() is some(out)
+          and report.states_verdict(out, stack, result)
+      }
+    }
+  }
+
+  // A plan that's refused gets no part of a report.
+  claim if fails InvalidPlan(_) or fails Collision(_) { io.write_stdout never called }
+
   input = io.reader_or_stdin(if options.file is some(file) { file.path() } else { none })
   deck = Rect { left: 0, right: options.pallet.length, back: 0, front: options.pallet.width }
   stack = arrange(plan.read_cartons(input.read_all()), deck)
@@ -50,6 +68,10 @@ fn run(options: Options) -> Bool {
 }
 
 fn main() -> u8 {
+  claim if run returned true { result == 0 }
+  claim if run returned false { result == 1 }
+  claim if run failed _ { result == 2 }
+
   options = cli.read<Options>("stackcheck") catch e { return cli.report(e) }
   passes = run(options) catch failure {
     message = match failure {

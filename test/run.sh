@@ -33,5 +33,12 @@ expect_text out 'base has its center on or past the edge of its support (the pal
 expect_exit 2 --pallet 1200x800 missing.csv
 expect_text err 'no such file or folder'
 
+# A stack that passes mustn't exit with 0 if its report was lost.
+if [ -w /dev/full ]; then
+  code=0
+  "$PROGRAM" --pallet 1200x800 plan.csv > /dev/full 2> err || code=$?
+  [ "$code" = 2 ] || { echo "a full disk: expected exit code 2, but got $code"; exit 1; }
+fi
+
 expect_exit 0 --help
 expect_text out usage
