@@ -6,6 +6,9 @@ import ./geometry { Rect, max_distance }
 
 type Column = name | x | y | z | length | width | height | weight | limit
 
+// The headings are trimmed and in lower case, and the cells are as they were written.
+data Row { line: Int, headings: [Text], cells: [Text] }
+
 pub data InvalidPlan { line: Int, reason: Text }
 
 pub fn read_cartons(bytes: [u8]) -> List<Carton> {
@@ -21,20 +24,22 @@ pub fn read_cartons(bytes: [u8]) -> List<Carton> {
 }
 
 fn read_rows(text: Str) -> List<Carton> {
-  var rows = csv.named_reader(text, ',')
-  rows.rename_columns(heading => heading.trim().lower_ascii())
-  if Column.all.first_where(column => not rows.names.has(column.name)) is some(missing) {
-    fail invalid(rows, "the header has no column called {missing.name}")
-  }
-
+  // csv.named_reader would refuse a blank row of another width, and other columns that share a
+  // name.
+  var rows = csv.reader(text, ',')
+  headings = read_headings(edit rows)
   var cartons = List<Carton>(), names = Set<Text>()
-  while rows.next() {
-    // A spreadsheet saves a blank row as a line of commas.
-    if rows.row.all(each => each.is_blank()) { continue }
+  while next_filled(edit rows) {
+    if rows.row.size != headings.size {
+      fail csv.ParseError { line: rows.line, kind: :wrong_cell_count }
+    }
 
-    carton = read_carton(rows)
+    row = Row { line: rows.line, headings, cells: rows.row }
+    if Column.all.all(column => cell(row, column).is_blank()) { continue }
+
+    carton = read_carton(row)
     if not names.add(unicode.name_key(carton.name)) {
-      fail invalid(rows, "there's already a carton called {carton.name}")
+      fail invalid(row, "there's already a carton called {carton.name}")
     }
 
     cartons.push(carton)
@@ -43,7 +48,37 @@ fn read_rows(text: Str) -> List<Carton> {
   cartons
 }
 
-fn read_carton(row: csv.Reader) -> Carton {
+// Moves to the next row that isn't blank. A spreadsheet saves a blank row as a line of commas.
+fn next_filled(edit rows: csv.Reader) -> Bool {
+  while rows.next() {
+    if not rows.row.all(each => each.is_blank()) { return true }
+  }
+
+  false
+}
+
+fn read_headings(edit rows: csv.Reader) -> List<Text> {
+  headings: List<Text> = if next_filled(edit rows) {
+    rows.row.map(heading => unicode.trim(heading).lower_ascii())
+  } else {
+    []
+  }
+
+  for column in Column.all {
+    count = headings.count(heading => heading == column.name)
+    if count > 1 {
+      fail csv.ParseError { line: rows.line, kind: :duplicate_column }
+    }
+
+    if count == 0 {
+      fail InvalidPlan { line: rows.line, reason: "the header has no column called {column.name}" }
+    }
+  }
+
+  headings
+}
+
+fn read_carton(row: Row) -> Carton {
   name = read_name(row)
   (left, right) = read_span(row, :x, :length, -max_distance)
   (back, front) = read_span(row, :y, :width, -max_distance)
@@ -53,7 +88,7 @@ fn read_carton(row: csv.Reader) -> Carton {
   Carton { name, footprint: Rect { left, right, back, front }, bottom, top, weight, limit }
 }
 
-fn read_name(row: csv.Reader) -> Text {
+fn read_name(row: Row) -> Text {
   name = cell(row, :name)
   if name.is_empty() or name.chars.any(c => c.is_unsafe_to_print()) {
     fail invalid(row, "name can't be blank or have control characters")
@@ -63,7 +98,7 @@ fn read_name(row: csv.Reader) -> Text {
 }
 
 // Returns where a carton starts and ends along one axis.
-fn read_span(row: csv.Reader, position: Column, size: Column, lowest: Int) -> (Int, Int) {
+fn read_span(row: Row, position: Column, size: Column, lowest: Int) -> (Int, Int) {
   start = read_millimeters(row, position, lowest)
   end = start + read_millimeters(row, size, 1)
   if end > max_distance {
@@ -73,12 +108,12 @@ fn read_span(row: csv.Reader, position: Column, size: Column, lowest: Int) -> (I
   (start, end)
 }
 
-fn read_millimeters(row: csv.Reader, column: Column, lowest: Int) -> Int {
+fn read_millimeters(row: Row, column: Column, lowest: Int) -> Int {
   if cell(row, column).to_int() is some(n) and lowest <= n <= max_distance { return n }
   fail invalid(row, "{column.name} must be whole millimeters, from {lowest} to {max_distance}")
 }
 
-fn read_weight(row: csv.Reader, column: Column) -> Weight {
+fn read_weight(row: Row, column: Column) -> Weight {
   text = cell(row, column)
   if Kilograms.read(text) is some(weight) and weight >= 0 { return weight }
   if text.to_float() is some(roughly) and roughly * 1000.0 >= F64(Int.max_value()) {
@@ -88,8 +123,10 @@ fn read_weight(row: csv.Reader, column: Column) -> Weight {
   fail invalid(row, "{column.name} must be kilograms, 0 or more, with at most 3 decimal places")
 }
 
-fn cell(row: csv.Reader, column: Column) -> Str {
-  unicode.trim(row.get(column.name) else panic("the header has every column"))
+fn cell(row: Row, column: Column) -> Str {
+  at = row.headings.find_where(heading => heading == column.name)
+    else panic("the header has every column")
+  unicode.trim(row.cells[at])
 }
 
-fn invalid(row: csv.Reader, reason: Str) -> InvalidPlan { InvalidPlan { line: row.line, reason } }
+fn invalid(row: Row, reason: Str) -> InvalidPlan { InvalidPlan { line: row.line, reason } }

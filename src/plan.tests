@@ -16,6 +16,28 @@ test "columns are found by name, whatever their order, case and spaces" {
     == [Carton { name: "tea", footprint, bottom: 3, top: 63, weight: 7.25, limit: 80 }]
 }
 
+const tea = "tea,-1,2,3,40,50,60,7.25,80"
+
+fn reads_as_tea(text: Str) -> Bool { read_cartons(text) == read_cartons("{header}{tea}") }
+
+test "a blank row is ignored, whatever its width, and even above the header" {
+  blank = each("", " ", "\t", ",,", ",,,,,,,,", ", ,,,,,,,,,,,", `"",""`)
+  expect reads_as_tea("{blank}\n{header}{blank}\n{tea}\n{blank}")
+}
+
+test "other columns are ignored, even if they share a name" {
+  others = each("note,note", "note,Note", ",", " , ")
+  expect reads_as_tea("{others},{header}a,b,{tea}\nonly a note,,,,,,,,,,")
+}
+
+test "a heading may have any kind of space around it" {
+  expect reads_as_tea(header.replace("weight", "\u{a0}weight\u{3000}") + tea)
+}
+
+test "a column that's given twice is refused" {
+  expect refusal("X ,{header}") == "1: two columns have the same name"
+}
+
 test "text in another encoding is refused" {
   expect refusal(concat([header, "caf"]) + [0xE9]) == "2: the text isn't UTF-8"
 }
@@ -40,6 +62,8 @@ test "a bad row is refused with its line and the reason" {
     ("b,0,0,0,1,1,1,0.0005,1", "weight {kilograms}"),
     ("b,0,0,0,1,1,1,1,9223372036854776", "limit is too large"),
     ("b,0,0,0,1,1,1,1,", "limit {kilograms}"),
+    ("b,0,0,0,1,1,1,1", "a row has a different number of cells than the header"),
+    ("b,0,0,0,1,1,1,1,5,1", "a row has a different number of cells than the header"),
     ("\"b,0,0,0,1,1,1,1,1", "a quote isn't closed"),
   ]
 
