@@ -12,13 +12,21 @@ data Row { line: Int, headings: [Text], cells: [Text] }
 pub data InvalidPlan { line: Int, reason: Text }
 
 pub fn read_cartons(bytes: [u8]) -> List<Carton> {
-  text = bytes.utf8() else {
-    at = bytes.split('\n').list().find_where(line => line.utf8() is none)
-      else panic("some line has the invalid bytes")
-    fail InvalidPlan { line: at + 1, reason: "the text isn't UTF-8" }
+  if bytes.utf8() is some(text) { return read_text(text) }
+  at = bytes.split('\n').list().find_where(line => line.utf8() is none)
+    else panic("some line has the invalid bytes")
+
+  // A mistake on an earlier line comes first.
+  _ = read_text(bytes.utf8_lossy()) catch e {
+    if e.line <= at { fail e }
   }
 
-  read_rows(text) catch csv.ParseError(e) {
+  fail InvalidPlan { line: at + 1, reason: "the text isn't UTF-8" }
+}
+
+fn read_text(text: Str) -> List<Carton> {
+  strict = csv.repair(text, ',', csv.Leniency { trim_around_quotes: true })
+  read_rows(strict) catch csv.ParseError(e) {
     fail InvalidPlan { line: e.line, reason: "{e.kind.message()}" }
   }
 }
@@ -90,7 +98,7 @@ fn read_carton(row: Row) -> Carton {
 
 fn read_name(row: Row) -> Text {
   name = cell(row, :name)
-  if name.is_empty() or name.chars.any(c => c.is_unsafe_to_print()) {
+  if name.is_blank() or name.chars.any(c => c.is_unsafe_to_print()) {
     fail invalid(row, "name can't be blank or have control characters")
   }
 

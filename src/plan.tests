@@ -34,12 +34,22 @@ test "a heading may have any kind of space around it" {
   expect reads_as_tea(header.replace("weight", "\u{a0}weight\u{3000}") + tea)
 }
 
+test "spaces around a quoted cell are ignored" {
+  expect reads_as_tea(header + tea.replace("tea", ` "tea" `).replace("80", "\t\"80\" "))
+}
+
 test "a column that's given twice is refused" {
   expect refusal("X ,{header}") == "1: two columns have the same name"
 }
 
 test "text in another encoding is refused" {
   expect refusal(concat([header, "caf"]) + [0xE9]) == "2: the text isn't UTF-8"
+}
+
+test "a mistake above text in another encoding is reported first" {
+  latin = concat(["caf"]) + [0xE9] + concat([",0,0,0,1,1,1,1,-1\n"])
+  expect refusal(concat([header, "b,0,0,0,1,1,1,1\n"]) + latin).starts_with("2: a row has")
+  expect refusal(concat([header]) + latin + concat(["b"])) == "2: the text isn't UTF-8"
 }
 
 test "a missing column is refused" {
@@ -52,6 +62,7 @@ test "a bad row is refused with its line and the reason" {
   cases: List<(Text, Text)> = [
     (" ,0,0,0,1,1,1,1,1", "name can't be blank or have control characters"),
     ("\"b\nc\",0,0,0,1,1,1,1,1", "name can't be blank or have control characters"),
+    ("\u{200b},0,0,0,1,1,1,1,1", "name can't be blank or have control characters"),
     ("A,0,0,0,1,1,1,1,1", "there's already a carton called A"),
     ("b,0.5,0,0,1,1,1,1,1", "x must be whole millimeters, from -1000000000 to 1000000000"),
     ("b,0,0,-1,1,1,1,1,1", "z must be whole millimeters, from 0 to 1000000000"),
