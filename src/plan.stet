@@ -87,6 +87,19 @@ fn read_headings(edit rows: csv.Reader) -> List<Text> {
 }
 
 fn read_carton(row: Row) -> Carton {
+  // Each field is exactly what its own cell says.
+  claim if succeeds {
+    result.name == cell(row, :name)
+      and parsed_int(cell(row, :x)) == result.footprint.left
+      and parsed_int(cell(row, :y)) == result.footprint.back
+      and parsed_int(cell(row, :z)) == result.bottom
+      and parsed_int(cell(row, :length)) == result.footprint.right - result.footprint.left
+      and parsed_int(cell(row, :width)) == result.footprint.front - result.footprint.back
+      and parsed_int(cell(row, :height)) == result.top - result.bottom
+      and Kilograms.read(cell(row, :weight)) == result.weight
+      and Kilograms.read(cell(row, :limit)) == result.limit
+  }
+
   name = read_name(row)
   (left, right) = read_span(row, :x, :length, -max_distance)
   (back, front) = read_span(row, :y, :width, -max_distance)
@@ -132,6 +145,10 @@ fn read_weight(row: Row, column: Column) -> Weight {
 }
 
 fn cell(row: Row, column: Column) -> Str {
+  claim any at, heading in row.headings {
+    heading == column.name and at < row.cells.size and result == unicode.trim(row.cells[at])
+  }
+
   at = row.headings.find_where(heading => heading == column.name)
     else panic("the header has every column")
   unicode.trim(row.cells[at])
