@@ -73,6 +73,15 @@ pub fn arrange(cartons: [Carton], deck: Rect) -> List<Placement> {
     any one in cartons { cartons.count(other => other.collides_with(one)) >= 2 }
   }
 
+  // The cartons that the refusal names do collide.
+  claim if fails Collision(named) {
+    any one in cartons {
+      any other in cartons {
+        one.name == named.first and other.name == named.second and one.collides_with(other)
+      }
+    }
+  }
+
   // Every carton is placed once.
   claim if succeeds { is_permutation(result.map(placed => placed.carton), cartons) }
 
