@@ -192,3 +192,32 @@ test "a plan of just the first cartons, in any order, gives that much of the sta
     expect arrange(loaded, deck) == stack[..count]
   }
 }
+
+// Stretching and moving a stack keeps its shares and its hulls. These factors take the model's
+// cartons to the largest size, where the arithmetic is closest to overflowing.
+fn stretched(rect: Rect) -> Rect {
+  along = 166_666_666
+  across = 200_000_000
+  Rect {
+    left: (rect.left - 4) * along,
+    right: (rect.right - 4) * along,
+    back: (rect.back - 4) * across,
+    front: (rect.front - 4) * across,
+  }
+}
+
+test "a stack that's stretched to 1,000 km has the model's loads and faults" (
+  seed: u64,
+  only_sound: Bool,
+) {
+  cartons = random_stack(seed, only_sound)
+  giants = cartons.map(carton => Carton { ..carton, footprint: stretched(carton.footprint) })
+  stack = arrange(giants, stretched(deck))
+  found = inspect(stack)
+  for at, placed in stack {
+    carton = cartons.first_where(each => each.name == placed.carton.name) else panic("it was drawn")
+    carried = Grams { over: found.loads.carried[at], under: found.loads.parts_per_gram }
+    expect carried.compare(carried_by(carton, cartons)) == 0
+    expect found.unsupported.has(at) == not stands(carton, cartons)
+  }
+}
