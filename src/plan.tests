@@ -42,6 +42,12 @@ test "a column that's given twice is refused" {
   expect refusal("X ,{header}") == "1: two columns have the same name"
 }
 
+test "names that differ only in case are the same, in any alphabet" {
+  (first, second) = each(("café", "CAFÉ"), ("чай", "Чай"), ("café", "cafe\u{301}"))
+  expect refusal("{header}{first},0,0,0,1,1,1,1,1\n{second},1,0,0,1,1,1,1,1")
+    == "3: there's already a carton called {second}"
+}
+
 test "text in another encoding is refused" {
   expect refusal(concat([header, "caf"]) + [0xE9]) == "2: the text isn't UTF-8"
 }
