@@ -98,7 +98,6 @@ fn summary(stack: [Placement], found: Inspection) -> Text {
   }
 
   spec grams = stack.sum(placed => placed.carton.weight.units)
-  prove grams >= 0
   prove rounded_up_text(total.value(), loads.parts_per_gram.value()) == kilogram_text(grams) by {
     whole_grams_are_not_rounded(grams, loads.parts_per_gram.value())
   }

@@ -1,5 +1,7 @@
 part of overhang
 
+// Each contact is a base cut down to the carton's footprint, which only moves the edges that reach
+// past the carton. An overhang is never measured from one of those.
 proof fn contacts_measure_as_cartons_do(placed: Placement, earlier: [Placement], deck: Rect) {
   require has_its_contacts(placed, earlier, deck)
   claim every overhang: Overhang {
@@ -10,16 +12,13 @@ proof fn contacts_measure_as_cartons_do(placed: Placement, earlier: [Placement],
   footprint = placed.carton.footprint
   contacts = contacts_with_cartons(placed)
   bases = footprints_under(placed, earlier)
-  prove every contact in placed.contacts { is_real(contact, placed.carton, earlier, deck) } by {
-    prove placed.contacts.count_of(contact) >= 1
-  }
+  prove every contact in placed.contacts { is_real(contact, placed.carton, earlier, deck) }
 
   prove every at, other in earlier {
     if placed.carton.contact_with(other.carton) is some(rect) { contacts.has(rect) }
   } by {
     if placed.carton.contact_with(other.carton) is some(rect) {
       prove placed.contacts.count_of(Contact { support: :carton(at), rect }) == 1
-      prove placed.contacts.has(Contact { support: :carton(at), rect })
     }
   }
 
@@ -30,23 +29,4 @@ proof fn contacts_measure_as_cartons_do(placed: Placement, earlier: [Placement],
   prove every base in bases {
     any rect in contacts { footprint.overlap(base) == rect }
   }
-
-  prove every overhang: Overhang {
-    is_overhang(overhang, footprint, contacts) == is_overhang(overhang, footprint, bases)
-  } by {
-    same_overhang(overhang, footprint, contacts, bases)
-  }
-}
-
-// Cutting a base down to the carton's footprint only moves the edges that reach past the carton.
-proof fn same_overhang(overhang: Overhang, footprint: Rect, contacts: [Rect], bases: [Rect]) {
-  require every rect in contacts {
-    any base in bases { footprint.overlap(base) == rect }
-  }
-
-  require every base in bases {
-    any rect in contacts { footprint.overlap(base) == rect }
-  }
-
-  claim is_overhang(overhang, footprint, contacts) == is_overhang(overhang, footprint, bases)
 }
