@@ -30,9 +30,13 @@
 - An overhang past a carton's supports is measured from the outermost one on that side. A gap
   between supports isn't an overhang.
 - A plan is comma-separated UTF-8. Its columns may be in any order and case. Other columns, blank
-  rows and spaces around a cell are ignored.
+  rows and spaces around a cell are ignored. So a row with only a note in another column is blank.
+- Each of the nine columns is given once, and a row that isn't blank has as many cells as the header.
 - A name can't be blank or have control characters, and names that differ only in case are the same.
+  So are those that differ only in how an accent is encoded.
+- A name is printed as it's written, with no quotes, even if it has a comma or is "the pallet".
 - A weight or a limit may be 0, but not blank. A plan with a header and no cartons passes.
-- Only the first mistake in an invalid plan is reported.
+- Only the first mistake in an invalid plan is reported, which is one on the earliest line. Cartons
+  that overlap are looked for last, once every row has been read.
 - So that the arithmetic fits, a size or a coordinate is at most 1,000 km, and a weight or a limit
   is under 2^63 grams. There's no limit on the number of cartons.

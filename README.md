@@ -59,21 +59,45 @@ Balance is judged by each carton's own center, and not by what's piled on it. So
 further out at every layer can pass and still topple: look at its overhangs.
 
 ## What's proved
-For every list of cartons on which the checks finish:
-- The order has each carton once, and after everything that supports it. Cartons are refused for
-  taking up the same space exactly when they do.
+Each proof is about the runs that finish. For every list of cartons:
+- The order has each carton once, and after everything that supports it. It goes by height, then
+  back to front, then left to right, whatever the order of the rows.
+- Cartons are refused for taking up the same space exactly when they do, and the two that are named
+  are such a pair.
 - The contacts are just the areas where a bottom meets a top or the deck. An edge or a corner is none.
 - A carton is called unsupported exactly when its center isn't strictly inside that hull.
 - Weight is shared by area with no rounding, and a carton is called overloaded exactly when its
   load is over its limit.
 - The load on the pallet is exactly the total weight, unless a carton rests on nothing, which
   fails the stack.
-- If the stack passes, so does every partial stack in the order.
+- Each overhang is found once, with its exact distance past the pallet or past the outermost carton
+  that supports it on that side, and no others are.
+- If a stack passes, take the cartons up to any step of its order, as a plan of their own with the
+  rows in any order. That plan is accepted, is arranged as just those steps, and passes too.
+
+Of what's read and printed:
+- When a row is accepted, the carton's name, position, size, weight and limit are what the cells
+  under those headings say.
+- The report begins with PASS, and the exit code is 0, if the cartons that were read pass on the
+  given pallet. If they don't, it begins with FAIL and the code is 1. A plan that's refused gets no
+  report, and the code is 2, as it is when reading or writing fails.
+- After PASS come the number of cartons, the total weight and the load on the pallet, and both of
+  those are printed as the exact sum of the cartons' weights.
+- The code that writes a load in decimal gives it exactly, or else rounds it up to the next gram and
+  adds a `~`.
 
 ## What's only tested
-Reading the plan and the options, measuring overhangs, the report's text and rounding, and the exit
-codes. Overflow and indexes are checked at run time, and not proved safe. Random stacks are also
-compared with a slow, separate model.
+- **The rest of the report:** the totals after FAIL, which names and numbers go in which line or
+  column, and the fractions of `--contacts`. On drawn stacks, the whole report and the exit code are
+  compared with a slow, separate model. Other tests read just what's printed: the loads on the
+  pallet add up to the total, and the command passes each partial stack in the printed order.
+- **The rest of reading a plan:** splitting it into rows and cells, that each row with a carton is
+  kept, and which plans are refused, with what message. Drawn plans are written in the ways that
+  NOTES.md allows and read back, with and without mistakes.
+- **The options,** and the spacing of the tables, by fixed examples.
+
+Overflow and indexes are checked at run time, and not proved safe. Drawn stacks are tried at the
+largest size, and with totals too large for 64 bits.
 
 Time grows with the square of the number of cartons: 10,000 irregular ones take about half a second
 and 100 MB, and 100,000 regular ones about half a minute.
