@@ -143,6 +143,20 @@ test "a plan that can't be checked exits with 2" with scenarios {
   })
 }
 
+test "ditto marks in the notes don't hide a carton that would crush another" with scenarios {
+  input = """
+    name,x,y,z,length,width,height,weight,limit,note
+    eggs,0,0,0,400,300,200,5,10,keep dry
+    rice,400,0,0,400,300,200,20,60,"
+    cans,0,0,200,400,300,200,24,120,"
+    """
+
+  with_tool(() => {
+    expect run_command("--pallet 1200x800", input: input)
+      == refusal("line 3: a quoted cell runs on over what looks like another row")
+  })
+}
+
 test "the pallet needs a length and a width" with scenarios {
   arguments = each("", "--pallet 1200", "--pallet 0x800", "--pallet 1x1000000001")
   with_tool(() => {
