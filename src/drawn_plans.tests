@@ -173,3 +173,40 @@ test "the first mistake is the one that's reported, with its line" (seed: u64) {
 
   panic("the plan was accepted")
 }
+
+// Writes a line for each row, as a person would who doesn't know that quotes mean something in CSV.
+// Most of the quotes are in the notes, as ditto marks, inch marks, or ones that are never closed.
+fn typed_by_hand(edit rng: Rng, rows: [List<Text>]) -> Text {
+  var columns = List.filled_by(10 + rng.below(2), at => at)
+  rng.shuffle(edit columns)
+  notes = ["", "keep dry", `"`, `"`, ` " `, `""`, `12"`, `"fragile`, `"fragile, keep dry`]
+  var text = columns.map(column => headings.get(column) else "note").join(",")
+  ending = pick(edit rng, ["\n", "\r\n"])
+  for row in rows {
+    cells = columns.map(column => {
+      if column >= 9 { return pick(edit rng, notes) }
+      cell = row[column]
+      if rng.below(100) == 0 { pick(edit rng, ["\"{cell}", "{cell}\""]) } else { cell }
+    })
+
+    text += ending + cells.join(",")
+  }
+
+  text
+}
+
+test "whatever quotes are typed, a plan is refused or has every carton" (seed: u64) {
+  var rng = random.new(seed)
+
+  // Most such plans are refused, so each seed tries several.
+  for _ in 0..20 {
+    count = 1 + rng.below(4)
+    var cartons = drawn_cartons(edit rng, count)
+    for at in 0..count { cartons[at].name = "c{at}" }
+
+    var rows = cells_of(edit rng, cartons)
+    if rng.below(3) == 0 { rows.insert(rng.below(count + 1), List.filled(9, "")) }
+    found = read_cartons(typed_by_hand(edit rng, rows)) catch _ { continue }
+    expect found == cartons
+  }
+}
