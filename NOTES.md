@@ -32,6 +32,9 @@
 - A plan is comma-separated UTF-8. Its columns may be in any order and case. Other columns, blank
   rows and spaces around a cell are ignored. So a row with only a note in another column is blank.
 - Each of the nine columns is given once, and a row that isn't blank has as many cells as the header.
+- Quotes are as in standard CSV, so a quoted cell may have several lines. But its row is refused if
+  it may have taken in another: if its cells hold eight or more commas in all, and one of the pieces
+  that they divide is a whole number.
 - A name can't be blank or have control characters, and names that differ only in case are the same.
   So are those that differ only in how an accent is encoded.
 - A name is printed as it's written, with no quotes, even if it has a comma or is "the pallet".

@@ -59,10 +59,27 @@ fn read_rows(text: Str) -> List<Carton> {
 // Moves to the next row that isn't blank. A spreadsheet saves a blank row as a line of commas.
 fn next_filled(edit rows: csv.Reader) -> Bool {
   while rows.next() {
+    if may_hide_a_carton(rows.row) {
+      reason = "a quoted cell runs on over what looks like another row"
+      fail InvalidPlan { line: rows.line, reason }
+    }
+
     if not rows.row.all(each => each.is_blank()) { return true }
   }
 
   false
+}
+
+// Stray quotes, such as ditto marks, can pair up and run two rows together. The cells then hold a
+// line break, a whole row's commas, and numbers between those. Real notes rarely have all three.
+fn may_hide_a_carton(cells: [Text]) -> Bool {
+  cells.any(text => text.has('\n'))
+    and cells.sum(text => text.count(",")) >= Column.all.size - 1
+    and cells.any(text => lists_a_number(text))
+}
+
+fn lists_a_number(text: Str) -> Bool {
+  text.has(',') and text.split(',').any(piece => unicode.trim(piece).to_int() is not none)
 }
 
 fn read_headings(edit rows: csv.Reader) -> List<Text> {

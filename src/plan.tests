@@ -30,6 +30,29 @@ test "other columns are ignored, even if they share a name" {
   expect reads_as_tea("{others},{header}a,b,{tea}\nonly a note,,,,,,,,,,")
 }
 
+test "a note may have several lines, many commas or numbers, but not all three" {
+  note = each("Acme, 12, Dock Road,\nLeeds, a, b, c, d", "a,b,c,d,e\nf,g,h,i,j", "was {tea}")
+  expect reads_as_tea("note,{header}\"{note}\",{tea}")
+  expect refusal("note,{header}\"Acme, 12, Dock Road,\nLeeds, a, b, c, d, e\",{tea}")
+    == "2: a quoted cell runs on over what looks like another row"
+}
+
+test "a quote can't hide a carton in a heading, or one that has a mistake" {
+  hidden = each(tea, tea.replace("7.25,80", "7kg,"))
+  expect refusal("{header.trim()},\"note\n{hidden},12\"\n")
+    == "1: a quoted cell runs on over what looks like another row"
+}
+
+test "two pairs of quotes can't splice two rows into one carton" {
+  text = """
+    note,x,weight,note,y,limit,length,height,name,width,z
+    "fragile,0,2,12",0,9,"100,100,a,100,0
+    ,500,3, " ,0,9,100,100,b,100,0
+    """
+
+  expect refusal(text) == "2: a quoted cell runs on over what looks like another row"
+}
+
 test "a heading may have any kind of space around it" {
   expect reads_as_tea(header.replace("weight", "\u{a0}weight\u{3000}") + tea)
 }
