@@ -73,11 +73,14 @@ pub fn arrange(cartons: [Carton], deck: Rect) -> List<Placement> {
     any one in cartons { cartons.count(other => other.collides_with(one)) >= 2 }
   }
 
-  // The cartons that the refusal names do collide.
+  // The cartons that the refusal names do collide, and aren't one carton named twice.
   claim if fails Collision(named) {
     any one in cartons {
       any other in cartons {
-        one.name == named.first and other.name == named.second and one.collides_with(other)
+        one.name == named.first
+          and other.name == named.second
+          and one.collides_with(other)
+          and (one != other or cartons.count_of(one) >= 2)
       }
     }
   }
