@@ -52,6 +52,11 @@ fn run(options: Options) -> Bool {
     }
   }
 
+  // The plan that's judged is all of the input, so a read that fails never leads to a verdict.
+  claim before plan.read_cartons(bytes) {
+    any io.Reader.read_all(_, _) returned all { bytes == all }
+  }
+
   // A plan that's refused gets no part of a report.
   claim if fails InvalidPlan(_) or fails Collision(_) { io.write_stdout never called }
 
@@ -71,6 +76,9 @@ fn main() -> u8 {
   claim if run returned true { result == 0 }
   claim if run returned false { result == 1 }
   claim if run failed _ { result == 2 }
+
+  // Once the command line is accepted, there's no way out that skips the check.
+  claim after cli.read<Options>(_) returned given { run(given) called }
 
   options = cli.read<Options>("stackcheck") catch e { return cli.report(e) }
   passes = run(options) catch failure {
