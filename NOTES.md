@@ -30,8 +30,9 @@
 - An overhang past a carton's supports is measured from the outermost one on that side. A gap
   between supports isn't an overhang.
 - A plan is comma-separated UTF-8. Its columns may be in any order and case. Other columns, blank
-  rows and spaces around a cell are ignored. So a row with only a note in another column is blank.
+  rows and spaces around a cell are ignored. Outside a cell's quotes, only plain spaces and tabs are.
 - Each of the nine columns is given once, and a row that isn't blank has as many cells as the header.
+  Such a row is skipped if those nine are empty, as when it has only a note.
 - Quotes are as in standard CSV, so a quoted cell may have several lines. But its row is refused if
   it may have taken in another: if its cells hold eight or more commas in all, and one of the pieces
   that they divide is a whole number.

@@ -30,6 +30,12 @@ test "other columns are ignored, even if they share a name" {
   expect reads_as_tea("{others},{header}a,b,{tea}\nonly a note,,,,,,,,,,")
 }
 
+test "a row with too few cells is refused, even if its text is all in another column" {
+  row = each("layer 2", "1042;{tea.replace(",", ";")}")
+  expect refusal("note,{header}{row}\n,{tea}")
+    == "2: a row has a different number of cells than the header"
+}
+
 test "a note may have several lines, many commas or numbers, but not all three" {
   note = each("Acme, 12, Dock Road,\nLeeds, a, b, c, d", "a,b,c,d,e\nf,g,h,i,j", "was {tea}")
   expect reads_as_tea("note,{header}\"{note}\",{tea}")
@@ -59,6 +65,11 @@ test "a heading may have any kind of space around it" {
 
 test "spaces around a quoted cell are ignored" {
   expect reads_as_tea(header + tea.replace("tea", ` "tea" `).replace("80", "\t\"80\" "))
+}
+
+test "a no-break space outside a cell's quotes is refused" {
+  expect refusal(header + tea.replace("tea", "\"tea\"\u{a0}"))
+    == "2: there's text after a cell's closing quote"
 }
 
 test "a column that's given twice is refused" {
