@@ -3,12 +3,21 @@
 ## Open questions about the spec
 1. **Should balance count what's on top of a carton?** The spec tests each carton's own center, and
    so does the program. A staircase of cartons, each 40% past the one below, therefore passes,
-   though a real one would topple. Testing the combined center would fail stacks that the spec
-   passes, and needs a model of turning forces, which sharing by area isn't.
+   though a real one would topple. So does a light, wide carton on a narrow one, with a heavy carton
+   at each end: it balances when it's finished, but tips as the first of those is loaded. Testing the
+   combined center would fail stacks that the spec passes, and needs a model of turning forces, which
+   sharing by area isn't.
 2. **Is an overhang past the pallet's edge, or past what a carton rests on, and does it fail the
    stack?** Both kinds are listed. Neither fails it, since the spec gives no allowance.
 3. **Where does the weight of a carton that rests on nothing go?** It can't reach the pallet. The
    stack fails, and that weight, with all that it carries, is reported beside the pallet's load.
+4. **Should a plan have to say how many cartons it has?** It doesn't, so a file that's cut short after
+   a row, or inside its last number, is checked as it stands and may pass. So may one with only a
+   header, or with a carton that's described only in other columns. A required count and total
+   weight would catch most of these, but every planner would have to supply them.
+5. **Should names that could confuse a loader be refused, or quoted?** They're accepted. What's on a
+   carton called "the pallet" is said to rest on the pallet, "a, b" reads as two supports, and two
+   names may differ only by an invisible character. The verdict and the positions aren't affected.
 
 ## Rules that must always hold
 1. A loader is told to place every carton once, and only after everything that supports it.
@@ -19,6 +28,7 @@
    edge, it fails.
 6. A carton is called overloaded exactly when it carries more than its limit, however slightly,
    with weight shared by contact area.
+7. A stray quote in a carton's row never drops a carton from the check.
 
 ## Other rules
 - Heights have to match exactly. A gap of 1 mm gives no support, and cartons that overlap by 1 mm

@@ -56,7 +56,8 @@ It's 2 for a bad command line, an invalid plan, or a failure to read or write.
 - **Overhangs,** past the pallet or past a carton's supports, are listed but don't fail the stack.
 
 Balance is judged by each carton's own center, and not by what's piled on it. So a stack that leans
-further out at every layer can pass and still topple: look at its overhangs.
+further out at every layer can pass and still topple. So can one with a heavy carton on an overhang,
+even partway through the printed order. Look at the overhangs before you load.
 
 ## What's proved
 Each proof is about the runs that finish. For every list of cartons:
@@ -81,6 +82,7 @@ Of what's read and printed:
 - The report begins with PASS, and the exit code is 0, if the cartons that were read pass on the
   given pallet. If they don't, it begins with FAIL and the code is 1. A plan that's refused gets no
   report, and the code is 2, as it is when reading or writing fails.
+- A verdict is only given once the whole input has been read.
 - After PASS come the number of cartons, the total weight and the load on the pallet, and both of
   those are printed as the exact sum of the cartons' weights.
 - The code that writes a load in decimal gives it exactly, or else rounds it up to the next gram and
@@ -93,11 +95,12 @@ Of what's read and printed:
   pallet add up to the total, and the command passes each partial stack in the printed order.
 - **The rest of reading a plan:** splitting it into rows and cells, that each row with a carton is
   kept, and which plans are refused, with what message. Drawn plans are written in the ways that
-  NOTES.md allows and read back, with and without mistakes.
+  NOTES.md allows and read back, with and without mistakes. Others get stray quotes, such as ditto
+  marks, and have to be refused or keep every carton.
 - **The options,** and the spacing of the tables, by fixed examples.
 
 Overflow and indexes are checked at run time, and not proved safe. Drawn stacks are tried at the
 largest size, and with totals too large for 64 bits.
 
 Time grows with the square of the number of cartons: 10,000 irregular ones take about half a second
-and 100 MB, and 100,000 regular ones about half a minute.
+and 100 MB, or 3 seconds with `--contacts`, and 100,000 regular ones about half a minute.
