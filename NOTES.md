@@ -1,23 +1,7 @@
 # Notes
 
 ## Open questions about the spec
-1. **Should balance count what's on top of a carton?** The spec tests each carton's own center, and
-   so does the program. A staircase of cartons, each 40% past the one below, therefore passes,
-   though a real one would topple. So does a light, wide carton on a narrow one, with a heavy carton
-   at each end: it balances when it's finished, but tips as the first of those is loaded. Testing the
-   combined center would fail stacks that the spec passes, and needs a model of turning forces, which
-   sharing by area isn't.
-2. **Is an overhang past the pallet's edge, or past what a carton rests on, and does it fail the
-   stack?** Both kinds are listed. Neither fails it, since the spec gives no allowance.
-3. **Where does the weight of a carton that rests on nothing go?** It can't reach the pallet. The
-   stack fails, and that weight, with all that it carries, is reported beside the pallet's load.
-4. **Should a plan have to say how many cartons it has?** It doesn't, so a file that's cut short after
-   a row, or inside its last number, is checked as it stands and may pass. So may one with only a
-   header, or with a carton that's described only in other columns. A required count and total
-   weight would catch most of these, but every planner would have to supply them.
-5. **Should names that could confuse a loader be refused, or quoted?** They're accepted. What's on a
-   carton called "the pallet" is said to rest on the pallet, "a, b" reads as two supports, and two
-   names may differ only by an invisible character. The verdict and the positions aren't affected.
+None.
 
 ## Rules that must always hold
 1. A loader is told to place every carton once, and only after everything that supports it.
@@ -29,6 +13,11 @@
 6. A carton is called overloaded exactly when it carries more than its limit, however slightly,
    with weight shared by contact area.
 7. A stray quote in a carton's row never drops a carton from the check.
+8. With `--tipping`, wherever the loader stops in a printed order, the stack so far passes every
+   check, tipping included.
+9. The order has every carton after every carton that's beneath it, touching or not.
+10. `--tipping` never passes a stack that fails without it, and keeps the usual order if nothing
+    tips at any step of that order.
 
 ## Other rules
 - Heights have to match exactly. A gap of 1 mm gives no support, and cartons that overlap by 1 mm
@@ -36,7 +25,20 @@
 - The pallet's deck is solid and has no load limit. It supports only what's over it, by the same
   test of balance as a carton.
 - A carton that's unbalanced or overloaded still passes its weight to whatever it rests on.
-- The order is by height, then back to front, then left to right, whatever the order of the rows.
+- The weight of a carton that rests on nothing, with all that it carries, is reported apart from the
+  load on the pallet.
+- The usual order is by height, then back to front, then left to right, whatever the order of the
+  rows. With `--tipping`, only the Loading order table and the lines on cartons that wait leave it.
+- An unsupported carton isn't also said to tip, but it counts in the piles of the cartons under it,
+  and a carton on top of it may tip. A pile that weighs nothing doesn't tip.
+- A carton that tips in the finished stack is listed whatever else is wrong. An order is looked for
+  only if the finished stack passes every check.
+- A pile's center is judged exactly. If a coordinate isn't whole, it's printed with a `~`, to the
+  nearest mm, and a half goes to the greater number, so -0.5 is `~0`.
+- A carton is said to wait only if it was ready, and a carton that's later in the usual order was
+  placed instead. Its line gives the first such step, and what it would have tipped then.
+- Where placing a carton would tip several, the lowest is named. If loading stops, that's judged at
+  the stop, and earlier waits aren't listed.
 - An overhang past a carton's supports is measured from the outermost one on that side. A gap
   between supports isn't an overhang.
 - A plan is comma-separated UTF-8. Its columns may be in any order and case. Other columns, blank
@@ -49,6 +51,7 @@
 - A name can't be blank or have control characters, and names that differ only in case are the same.
   So are those that differ only in how an accent is encoded.
 - A name is printed as it's written, with no quotes, even if it has a comma or is "the pallet".
+- A plan doesn't state its count or its weight, so one that's cut short is checked as it stands.
 - A weight or a limit may be 0, but not blank. A plan with a header and no cartons passes.
 - Only the first mistake in an invalid plan is reported, which is one on the earliest line. Cartons
   that overlap are looked for last, once every row has been read.
