@@ -3,12 +3,28 @@ import ./balance
 import ./carton { Carton }
 import ./geometry { Rect }
 import ./loads { Loads, is_shared_by_area, partial_loads_are_lighter, share_weight }
+import ./mass { Mass }
+import ./piles { Piles }
 import ./stack { Placement, arrange, is_built_upward, partial_plan_is_a_prefix }
 
 // Cartons are given by their positions in the loading order.
-pub data Inspection { loads: Loads, unsupported: List<Int>, overloaded: List<Int> }
+pub data Inspection {
+  loads: Loads,
+  unsupported: List<Int>,
+  overloaded: List<Int>,
+  tipping: Tipping? = none,  // None if that wasn't checked.
+}
 
-pub fn Inspection.passes(self) -> Bool { @unsupported.is_empty() and @overloaded.is_empty() }
+pub data Tipping { tips: List<Tip> }
+
+// A carton that tips in the finished stack.
+pub data Tip { carton: Size, pile: Mass }
+
+pub fn Inspection.passes(self) -> Bool {
+  @unsupported.is_empty() and @overloaded.is_empty() and (@tipping?.passes() else true)
+}
+
+fn Tipping.passes(self) -> Bool { @tips.is_empty() }
 
 spec fn stands(placed: Placement) -> Bool {
   balance.is_center_inside_hull(
@@ -66,6 +82,26 @@ pub fn inspect(stack: [Placement]) -> Inspection {
   }
 
   Inspection { loads, unsupported, overloaded }
+}
+
+pub fn inspect_with_tipping(stack: [Placement]) -> Inspection {
+  proved require is_built_upward(stack)
+  claim result.keeps_weight_of(stack)
+
+  Inspection { ..inspect(stack), tipping: Tipping { tips: finished_tips(stack) } }
+}
+
+fn finished_tips(stack: [Placement]) -> List<Tip> {
+  var piles = Piles(stack), tips = List<Tip>()
+  for at in 0..stack.size { piles.add(stack, at) }
+
+  for at, placed in stack {
+    if piles.is_tipping(at) and is_supported(placed) {
+      tips.push(Tip { carton: at, pile: piles.masses[at] })
+    }
+  }
+
+  tips
 }
 
 fn is_supported(placed: Placement) -> Bool {

@@ -3,7 +3,7 @@ import cli
 import io
 import system
 import ./geometry { Rect, max_distance }
-import ./inspection { inspect }
+import ./inspection { inspect, inspect_with_tipping }
 import ./plan { InvalidPlan }
 import ./report
 import ./stack { Collision, arrange }
@@ -12,6 +12,7 @@ import ./stack { Collision, arrange }
 data Options {
   pallet: PalletSize,  // the deck's size in mm, such as 1200x800
   contacts: Bool,      // also list each contact rectangle, with its exact load
+  tipping: Bool,       // also check that no pile tips, and load in an order that doesn't tip
   // a CSV file with name,x,y,z,length,width,height,weight,limit in mm and kg
   file: cli.FileOrDash?,
 }
@@ -45,7 +46,12 @@ fn run(options: Options) -> Bool {
         arranged == cartons
           and deck
             == Rect { left: 0, right: options.pallet.length, back: 0, front: options.pallet.width }
-          and result == inspect(stack).passes()
+          and result
+            == if options.tipping {
+              inspect_with_tipping(stack).passes()
+            } else {
+              inspect(stack).passes()
+            }
           and io.printed() is some(out)
           and report.states_verdict(out, stack, result)
       }
@@ -63,7 +69,7 @@ fn run(options: Options) -> Bool {
   input = io.reader_or_stdin(if options.file is some(file) { file.path() } else { none })
   deck = Rect { left: 0, right: options.pallet.length, back: 0, front: options.pallet.width }
   stack = arrange(plan.read_cartons(input.read_all()), deck)
-  found = inspect(stack)
+  found = if options.tipping { inspect_with_tipping(stack) } else { inspect(stack) }
   io.write_stdout(report.describe(stack, deck, found))
   if options.contacts {
     io.write_stdout("\n" + report.describe_contacts(stack, found.loads))

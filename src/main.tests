@@ -9,8 +9,8 @@ const header = "name,x,y,z,length,width,height,weight,limit\n"
 
 fn with_tool(scene: fn()) { scenarios.run(main, autostart: false, scene) }
 
-fn check_rows(rows: [Str]) -> CommandResult {
-  run_command("--pallet 1200x800", input: header + rows.join("\n"))
+fn check_rows(rows: [Str], options: Str = "") -> CommandResult {
+  run_command("--pallet 1200x800 {options}", input: header + rows.join("\n"))
 }
 
 fn refusal(message: Str) -> CommandResult {
@@ -130,6 +130,14 @@ test "the heaviest cartons add up exactly" with scenarios {
   rows = ["a,0,0,0,1,1,1,9223372036854775.807,0", "b,1,0,0,1,1,1,9223372036854775.807,0"]
   with_tool(() => {
     expect check_rows(rows).stdout.contains("pallet: 18446744073709551.614 kg\n")
+  })
+}
+
+test "a pile's center is rounded to the nearest mm, and a half to the greater" with scenarios {
+  rows = ["base,-2,-1,0,5,3,9,1,9", "top,-3,-9,9,3,11,9,1,9"]
+  with_tool(() => {
+    expect check_rows(rows, "--tipping").stdout
+      .ends_with("Tipping:\n  base tips with its pile of 2 kg, centered at x ~0, y ~-1\n")
   })
 }
 

@@ -3,7 +3,7 @@ import big { Integer }
 import unicode
 import ./carton { Weight }
 import ./geometry { Rect }
-import ./inspection { Inspection }
+import ./inspection { Inspection, Tip }
 import ./loads { Loads }
 import ./overhang { Overhang }
 import ./stack { Placement, Support }
@@ -45,7 +45,7 @@ pub fn describe(stack: [Placement], deck: Rect, found: Inspection) -> Text {
   claim states_verdict(result, stack, found.passes())
 
   loads = found.loads
-  sections = [
+  var sections: List<Text> = [
     summary(stack, found),
     if found.passes() {
       loading_order(stack, loads)
@@ -59,6 +59,10 @@ pub fn describe(stack: [Placement], deck: Rect, found: Inspection) -> Text {
     ),
     section("Unsupported", found.unsupported.map(at => lack_of_support(stack, stack[at]))),
   ]
+
+  if found.tipping is some(tipping) {
+    sections.push(section("Tipping", tipping.tips.map(tip => tip_line(stack, tip))))
+  }
 
   sections.join("\n")
 }
@@ -154,6 +158,19 @@ fn lack_of_support(stack: [Placement], placed: Placement) -> Text {
   name = placed.carton.name
   if placed.contacts.is_empty() { return "{name} rests on nothing" }
   "{name} has its center on or past the edge of its support ({support_names(stack, placed)})"
+}
+
+fn tip_line(stack: [Placement], tip: Tip) -> Text {
+  pile = tip.pile
+  weight = grams_as_kilograms(Integer.from_i128(pile.grams))
+  center = "x {coordinate(pile.moment_x, pile.grams)}, y {coordinate(pile.moment_y, pile.grams)}"
+  "{stack[tip.carton].carton.name} tips with its pile of {weight} kg, centered at {center}"
+}
+
+// A coordinate that isn't whole gets a ~. It's rounded to the nearest, and a half to the greater.
+fn coordinate(moment: i128, grams: i128) -> Text {
+  nearest = (moment + grams).floor_div(2 * grams)
+  if nearest * 2 * grams == moment { "{nearest}" } else { "~{nearest}" }
 }
 
 fn support_names(stack: [Placement], placed: Placement) -> Text {

@@ -1,0 +1,181 @@
+// Whole reports with --tipping, from the real main on a simulated machine.
+import server/scenarios { CommandResult, run_command }
+import ./main
+
+fn expect_result(options: Str, input: Str, expected: CommandResult) {
+  scenarios.run(main.main, autostart: false, () => {
+    expect run_command("--pallet 1200x800 {options}", input: input) == expected
+  })
+}
+
+test "a heavy carton on the overhanging end of a light one tips it" with scenarios {
+  input = """
+    name,x,y,z,length,width,height,weight,limit
+    base,0,0,0,400,400,300,10,100
+    flat,0,0,300,700,400,100,1,100
+    heavy,450,0,400,250,400,200,25,100
+    """
+  stdout = """
+    FAIL: 3 cartons
+    Total weight: 36 kg
+    Load on the pallet: 36 kg
+
+    Loading order: none, since the stack fails
+
+    Overhangs:
+      flat overhangs its support by 300 mm at the right
+
+    Overloaded: none
+
+    Unsupported: none
+
+    Tipping:
+      base tips with its pile of 36 kg, centered at x ~465, y 200
+      flat tips with its pile of 26 kg, centered at x ~566, y 200
+
+    """
+
+  expect_result("--tipping", input, CommandResult { exit_code: 1, stdout })
+}
+
+test "the same stack passes without --tipping" with scenarios {
+  input = """
+    name,x,y,z,length,width,height,weight,limit
+    base,0,0,0,400,400,300,10,100
+    flat,0,0,300,700,400,100,1,100
+    heavy,450,0,400,250,400,200,25,100
+    """
+  stdout = """
+    PASS: 3 cartons
+    Total weight: 36 kg
+    Load on the pallet: 36 kg
+
+    Loading order (mm, kg):
+      step  carton    x  y    z  carries  limit  rests on
+         1  base      0  0    0       26    100  the pallet
+         2  flat      0  0  300       25    100  base
+         3  heavy   450  0  400        0    100  flat
+
+    Overhangs:
+      flat overhangs its support by 300 mm at the right
+
+    Overloaded: none
+
+    Unsupported: none
+
+    """
+
+  expect_result("", input, CommandResult { stdout })
+}
+
+test "a pile on the very edge tips, but not one just inside or one that weighs nothing"
+    with scenarios {
+  input = """
+    name,x,y,z,length,width,height,weight,limit
+    a1,0,0,0,400,200,100,50,99
+    a2,0,0,100,600,200,100,5,99
+    a3,400,0,200,200,200,100,5,99
+    b1,0,300,0,400,200,100,50,99
+    b2,0,300,100,600,200,100,5,99
+    b3,400,300,200,200,200,100,4.999,99
+    c1,0,600,0,400,200,100,0,99
+    c2,0,600,100,600,200,100,0,99
+    c3,400,600,200,200,200,100,0,99
+    """
+  stdout = """
+    FAIL: 9 cartons
+    Total weight: 119.999 kg
+    Load on the pallet: 119.999 kg
+
+    Loading order: none, since the stack fails
+
+    Overhangs:
+      a2 overhangs its support by 200 mm at the right
+      b2 overhangs its support by 200 mm at the right
+      c2 overhangs its support by 200 mm at the right
+
+    Overloaded: none
+
+    Unsupported: none
+
+    Tipping:
+      a2 tips with its pile of 10 kg, centered at x 400, y 100
+
+    """
+
+  expect_result("--tipping", input, CommandResult { exit_code: 1, stdout })
+}
+
+test "a bridge counts only in the pile of a carton that holds all of its legs" with scenarios {
+  input = """
+    name,x,y,z,length,width,height,weight,limit
+    tray,-300,0,0,700,301,100,1,99
+    leg1,-300,0,100,100,301,100,1,99
+    leg2,0,0,100,100,301,100,1,99
+    bridge,-300,0,200,400,301,100,4,99
+    foot,0,400,0,400,400,100,10,99
+    shelf,0,400,100,700,400,100,1,99
+    tower,800,400,0,400,400,200,10,99
+    span,600,400,200,600,400,100,20,99
+    """
+  stdout = """
+    FAIL: 8 cartons
+    Total weight: 48 kg
+    Load on the pallet: 48 kg
+
+    Loading order: none, since the stack fails
+
+    Overhangs:
+      tray overhangs the pallet by 300 mm at the left
+      leg1 overhangs the pallet by 300 mm at the left
+      shelf overhangs its support by 300 mm at the right
+      bridge overhangs the pallet by 300 mm at the left
+
+    Overloaded: none
+
+    Unsupported: none
+
+    Tipping:
+      tray tips with its pile of 7 kg, centered at x ~-79, y ~151
+
+    """
+
+  expect_result("--tipping", input, CommandResult { exit_code: 1, stdout })
+}
+
+test "tipping is listed beside other faults, but not for an unsupported carton" with scenarios {
+  input = """
+    name,x,y,z,length,width,height,weight,limit
+    base,0,0,0,400,400,300,10,20
+    flat,0,0,300,700,400,100,1,100
+    heavy,450,0,400,250,400,200,25,100
+    edge,1100,400,0,200,400,100,3,9
+    loose,0,500,50,100,100,100,1,9
+    """
+  stdout = """
+    FAIL: 5 cartons
+    Total weight: 40 kg
+    Load on the pallet: 39 kg
+    Resting on nothing: 1 kg
+
+    Loading order: none, since the stack fails
+
+    Overhangs:
+      edge overhangs the pallet by 100 mm at the right
+      flat overhangs its support by 300 mm at the right
+
+    Overloaded:
+      base carries 26 kg, over its limit of 20 kg
+
+    Unsupported:
+      edge has its center on or past the edge of its support (the pallet)
+      loose rests on nothing
+
+    Tipping:
+      base tips with its pile of 36 kg, centered at x ~465, y 200
+      flat tips with its pile of 26 kg, centered at x ~566, y 200
+
+    """
+
+  expect_result("--tipping", input, CommandResult { exit_code: 1, stdout })
+}
