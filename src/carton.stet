@@ -33,6 +33,13 @@ pub fn Carton.contact_with_deck(self, deck: Rect) -> Rect? {
   if @bottom == 0 { @footprint.overlap(deck) } else { none }
 }
 
+// Whether `other` is somewhere over this carton, even if they don't touch.
+pub fn Carton.is_beneath(self, other: Carton) -> Bool {
+  claim result == (@bottom < other.bottom and @footprint.shares_area(other.footprint))
+
+  @bottom < other.bottom and @footprint.overlap(other.footprint) is not none
+}
+
 // Whether the two would take up some of the same space.
 pub fn Carton.collides_with(self, other: Carton) -> Bool {
   claim result

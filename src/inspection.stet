@@ -2,12 +2,13 @@
 import ./balance
 import ./carton { Carton }
 import ./geometry { Rect }
+import ./loading { Loading, choose_order }
 import ./loads { Loads, is_shared_by_area, partial_loads_are_lighter, share_weight }
 import ./mass { Mass }
 import ./piles { Piles }
 import ./stack { Placement, arrange, is_built_upward, partial_plan_is_a_prefix }
 
-// Cartons are given by their positions in the loading order.
+// Cartons are given by their positions in the stack.
 pub data Inspection {
   loads: Loads,
   unsupported: List<Int>,
@@ -15,7 +16,9 @@ pub data Inspection {
   tipping: Tipping? = none,  // None if that wasn't checked.
 }
 
-pub data Tipping { tips: List<Tip> }
+pub type Tipping =
+  | unsound(List<Tip>)  // The finished stack fails, whether or not anything tips.
+  | sound(Loading)
 
 // A carton that tips in the finished stack.
 pub data Tip { carton: Size, pile: Mass }
@@ -24,7 +27,7 @@ pub fn Inspection.passes(self) -> Bool {
   @unsupported.is_empty() and @overloaded.is_empty() and (@tipping?.passes() else true)
 }
 
-fn Tipping.passes(self) -> Bool { @tips.is_empty() }
+fn Tipping.passes(self) -> Bool { self is :sound(:complete(_, _)) }
 
 spec fn stands(placed: Placement) -> Bool {
   balance.is_center_inside_hull(
@@ -88,7 +91,11 @@ pub fn inspect_with_tipping(stack: [Placement]) -> Inspection {
   proved require is_built_upward(stack)
   claim result.keeps_weight_of(stack)
 
-  Inspection { ..inspect(stack), tipping: Tipping { tips: finished_tips(stack) } }
+  found = inspect(stack)
+  tips = finished_tips(stack)
+  is_sound = found.passes() and tips.is_empty()
+  tipping: Tipping = if is_sound { :sound(choose_order(stack)) } else { :unsound(tips) }
+  Inspection { ..found, tipping }
 }
 
 fn finished_tips(stack: [Placement]) -> List<Tip> {

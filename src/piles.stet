@@ -42,6 +42,19 @@ pub fn Piles.is_tipping(self, base: Size) -> Bool {
   @edges[base].any(edge => tips_over(@masses[base], edge))
 }
 
+// Returns the lowest carton that would tip if the one at position `at` were added to its pile.
+pub fn Piles.lowest_tipped_by(self, stack: [Placement], at: Size) -> Size? {
+  added = Mass.of(stack[at].carton)
+  var next: Size? = at, lowest: Size? = none
+  while next is some(base) {
+    pile = @masses[base].plus(added)
+    if @edges[base].any(edge => tips_over(pile, edge)) { lowest = base }
+    next = @enclosing[base]
+  }
+
+  lowest
+}
+
 // Returns the smallest pile that has all of a carton's supports.
 fn smallest_pile_under(contacts: [Contact], enclosing: [Size?]) -> Size? {
   var smallest: Size? = none

@@ -3,7 +3,7 @@ import big { Integer }
 import unicode
 import ./carton { Weight }
 import ./geometry { Rect }
-import ./inspection { Inspection, Tip }
+import ./inspection { Inspection, Tip, Tipping }
 import ./loads { Loads }
 import ./overhang { Overhang }
 import ./stack { Placement, Support }
@@ -48,7 +48,7 @@ pub fn describe(stack: [Placement], deck: Rect, found: Inspection) -> Text {
   var sections: List<Text> = [
     summary(stack, found),
     if found.passes() {
-      loading_order(stack, loads)
+      loading_order(stack, found)
     } else {
       "Loading order: none, since the stack fails\n"
     },
@@ -61,7 +61,7 @@ pub fn describe(stack: [Placement], deck: Rect, found: Inspection) -> Text {
   ]
 
   if found.tipping is some(tipping) {
-    sections.push(section("Tipping", tipping.tips.map(tip => tip_line(stack, tip))))
+    sections.push(section("Tipping", tipping_lines(stack, tipping)))
   }
 
   sections.join("\n")
@@ -118,12 +118,15 @@ fn summary(stack: [Placement], found: Inspection) -> Text {
   text
 }
 
-fn loading_order(stack: [Placement], loads: Loads) -> Text {
+fn loading_order(stack: [Placement], found: Inspection) -> Text {
+  loads = found.loads
   var rows: List<List<Text>> = [["step", "carton", "x", "y", "z", "carries", "limit", "rests on"]]
-  for at, placed in stack {
+  for step in 0..stack.size {
+    at = if found.tipping is some(:sound(:complete(order, _))) { order[step] } else { step }
+    placed = stack[at]
     carton = placed.carton
     rows.push([
-      "{at + 1}",
+      "{step + 1}",
       carton.name,
       "{carton.footprint.left}",
       "{carton.footprint.back}",
@@ -158,6 +161,26 @@ fn lack_of_support(stack: [Placement], placed: Placement) -> Text {
   name = placed.carton.name
   if placed.contacts.is_empty() { return "{name} rests on nothing" }
   "{name} has its center on or past the edge of its support ({support_names(stack, placed)})"
+}
+
+fn tipping_lines(stack: [Placement], tipping: Tipping) -> List<Text> {
+  var lines = List<Text>()
+  match tipping {
+    :unsound(tips) => for tip in tips { lines.push(tip_line(stack, tip)) }
+    :sound(:complete(order, waits)) => for step, at in order {
+      wait = waits.get(at) else continue
+      reason = "at step {wait.step} it would tip {stack[wait.tipped].carton.name}"
+      lines.push("{stack[at].carton.name} waits for step {step + 1}, since {reason}")
+    }
+    :sound(:stopped(order, holdups)) => {
+      lines.push("loading stops after step {order.size}")
+      for each in holdups {
+        lines.push("{stack[each.carton].carton.name} would tip {stack[each.tipped].carton.name}")
+      }
+    }
+  }
+
+  lines
 }
 
 fn tip_line(stack: [Placement], tip: Tip) -> Text {

@@ -179,3 +179,118 @@ test "tipping is listed beside other faults, but not for an unsupported carton" 
 
   expect_result("--tipping", input, CommandResult { exit_code: 1, stdout })
 }
+
+test "a carton waits for its counterweight, and the contacts keep the usual order" with scenarios {
+  input = """
+    name,x,y,z,length,width,height,weight,limit
+    soap,700,0,350,200,400,200,12,50
+    drum,100,0,350,200,400,200,10,50
+    post,400,0,0,400,400,300,30,200
+    plank,100,0,300,1000,400,50,2,200
+    """
+  stdout = """
+    PASS: 4 cartons
+    Total weight: 54 kg
+    Load on the pallet: 54 kg
+
+    Loading order (mm, kg):
+      step  carton    x  y    z  carries  limit  rests on
+         1  post    400  0    0       24    200  the pallet
+         2  plank   100  0  300       22    200  post
+         3  soap    700  0  350        0     50  plank
+         4  drum    100  0  350        0     50  plank
+
+    Overhangs:
+      plank overhangs its support by 300 mm at the left, 300 mm at the right
+
+    Overloaded: none
+
+    Unsupported: none
+
+    Tipping:
+      drum waits for step 4, since at step 3 it would tip plank
+
+    Contacts (mm, kg):
+      carton  rests on      x  y  length  width  load
+      post    the pallet  400  0     400    400  54
+      plank   post        400  0     400    400  24
+      drum    plank       100  0     200    400  10
+      soap    plank       700  0     200    400  12
+
+    """
+
+  expect_result("--tipping --contacts", input, CommandResult { stdout })
+}
+
+test "loading stops if every ready carton would tip something" with scenarios {
+  input = """
+    name,x,y,z,length,width,height,weight,limit
+    post,400,0,0,400,400,300,30,200
+    plank,100,0,300,1000,400,50,2,200
+    left,100,0,350,200,400,200,20,50
+    right,900,0,350,200,400,200,20,50
+    lid,100,0,550,200,400,50,1,0
+    """
+  stdout = """
+    FAIL: 5 cartons
+    Total weight: 73 kg
+    Load on the pallet: 73 kg
+
+    Loading order: none, since the stack fails
+
+    Overhangs:
+      plank overhangs its support by 300 mm at the left, 300 mm at the right
+
+    Overloaded: none
+
+    Unsupported: none
+
+    Tipping:
+      loading stops after step 2
+      left would tip plank
+      right would tip plank
+
+    """
+
+  expect_result("--tipping", input, CommandResult { exit_code: 1, stdout })
+}
+
+test "a carton isn't ready until what's beneath it is placed, touching or not" with scenarios {
+  input = """
+    name,x,y,z,length,width,height,weight,limit
+    post,400,0,0,400,400,300,30,200
+    plank,100,0,300,1000,400,50,2,200
+    drum,100,0,350,200,400,100,10,50
+    mast,400,0,350,400,400,200,1,50
+    roof,250,0,550,500,200,50,1,50
+    soap,600,200,550,200,200,200,12,50
+    """
+  stdout = """
+    PASS: 6 cartons
+    Total weight: 56 kg
+    Load on the pallet: 56 kg
+
+    Loading order (mm, kg):
+      step  carton    x    y    z  carries  limit  rests on
+         1  post    400    0    0       26    200  the pallet
+         2  plank   100    0  300       24    200  post
+         3  mast    400    0  350       13     50  plank
+         4  soap    600  200  550        0     50  mast
+         5  drum    100    0  350        0     50  plank
+         6  roof    250    0  550        0     50  mast
+
+    Overhangs:
+      plank overhangs its support by 300 mm at the left, 300 mm at the right
+      roof overhangs its support by 150 mm at the left
+
+    Overloaded: none
+
+    Unsupported: none
+
+    Tipping:
+      drum waits for step 5, since at step 3 it would tip plank
+
+    """
+
+  expect_result("--tipping", input, CommandResult { stdout })
+}
