@@ -4,6 +4,7 @@ import server/scenarios { CommandResult, run_command }
 import ./carton { Carton, Kilograms }
 import ./model { Grams, whole }
 import ./model_report
+import ./model_tipping { is_beneath, passes_every_check, random_seesaw }
 
 const header = "name,x,y,z,length,width,height,weight,limit\n"
 
@@ -218,6 +219,65 @@ test "the whole report and the exit code match the model" (
     expect ended.exit_code == if model.is_sound(cartons) { 0 } else { 1 }
     expect ended.stderr == ""
   })
+}
+
+// Returns the report.
+fn expect_model_with_tipping(cartons: [Carton]) -> Text {
+  expected = model_report.lines_with_tipping(cartons) + model_report.contact_lines(cartons)
+  ended = check_drawn(cartons, "--tipping --contacts")
+  expect ended.stdout.lines().map(line => cells(line).join(" | ")) == expected
+  expect ended.exit_code == if expected[0].starts_with("PASS") { 0 } else { 1 }
+  expect ended.stderr == ""
+  ended.stdout
+}
+
+test "with --tipping, the whole report and the exit code match the model" (
+  seed: u64,
+  only_sound: Bool,
+) with scenarios {
+  with_tool(() => { _ = expect_model_with_tipping(drawn_stack(seed, only_sound)) })
+}
+
+test "seesaws match the model, and many of them wait or stop" with scenarios {
+  set_time_limit(120s)
+  with_tool(() => {
+    reports = List.filled_by(300, seed => expect_model_with_tipping(random_seesaw(u64(seed))))
+    expect reports.count(report => report.contains(" waits for step ")) >= 100
+    expect reports.count(report => report.contains("loading stops")) >= 20
+  })
+}
+
+test "with --tipping, a loader can stop at any step, and never has to reach under a carton" (
+  seed: u64,
+) with scenarios {
+  cartons = random_seesaw(seed)
+  with_tool(() => {
+    report = check_drawn(cartons, "--tipping").stdout
+    if report.contains("loading stops") { return }
+    order = printed_order(report, cartons)
+    expect order.size == cartons.size and cartons.all(carton => order.has(carton))
+    for step, carton in order {
+      expect not order[..step].any(earlier => is_beneath(carton, earlier))
+      expect passes_every_check(order[..step + 1])
+      expect check_drawn(order[..step + 1], "--tipping").exit_code == 0
+    }
+  })
+}
+
+test "--tipping only adds an empty section if nothing tips in the usual order" (seed: u64)
+    with scenarios {
+  cartons = random_seesaw(seed)
+  with_tool(() => {
+    usual = check_drawn(cartons, "").stdout
+    order = printed_order(usual, cartons)
+    is_steady = List.filled_by(order.size, step => passes_every_check(order[..step + 1]))
+    expect (check_drawn(cartons, "--tipping").stdout == usual + "\nTipping: none\n")
+      == not is_steady.has(false)
+  })
+}
+
+fn printed_order(report: Str, cartons: [Carton]) -> List<Carton> {
+  table_rows(report, "Loading order").flat_map(row => cartons.filter(each => each.name == row[1]))
 }
 
 // The tests below ask the model for no answers, and check what's printed against itself.

@@ -9,7 +9,7 @@ import ./overhang { Overhang, past_pallet, past_supports }
 import ./stack { arrange }
 
 pub const deck = Rect { left: 0, right: 6, back: 0, front: 5 }
-const max_side = 5
+pub const max_side = 5
 
 pub data Grams { over: Integer, under: Integer }
 
@@ -29,7 +29,7 @@ pub fn Grams.compare(self, other: Grams) -> Int {
   @over.mul(other.under).compare(other.over.mul(@under))
 }
 
-fn squares(rect: Rect) -> List<(Int, Int)> {
+pub fn squares(rect: Rect) -> List<(Int, Int)> {
   var all = List<(Int, Int)>()
   for x in rect.left..rect.right {
     for y in rect.back..rect.front { all.push((x, y)) }
@@ -107,14 +107,14 @@ pub fn overhangs(carton: Carton, bases: [Rect]) -> List<Overhang> {
 }
 
 // Returns a carton that's dropped onto the others, and now and then stops just short of them.
-fn dropped(edit rng: random.Rng, others: [Carton]) -> Carton {
+pub fn dropped(edit rng: random.Rng, others: [Carton], longest: Int = max_side) -> Carton {
   left = rng.below(6) - 1
   back = rng.below(5) - 1
   footprint = Rect {
     left,
-    right: left + 1 + rng.below(max_side),
+    right: left + 1 + rng.below(longest),
     back,
-    front: back + 1 + rng.below(max_side),
+    front: back + 1 + rng.below(longest),
   }
 
   below =
@@ -195,7 +195,7 @@ test "a plan of just the first cartons, in any order, gives that much of the sta
 
 // Stretching and moving a stack keeps its shares and its hulls. These factors take the model's
 // cartons to the largest size, where the arithmetic is closest to overflowing.
-fn stretched(rect: Rect) -> Rect {
+pub fn stretched(rect: Rect) -> Rect {
   along = 166_666_666
   across = 200_000_000
   Rect {

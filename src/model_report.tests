@@ -7,16 +7,34 @@ import ./model {
   Grams, carried_by, deck, held_squares, is_crushed, is_sound, squares_on, stands, supports_of,
   whole,
 }
+import ./model_tipping { load, passes_every_check, pile_of, tips, weighted }
 
 pub fn lines(cartons: [Carton]) -> List<Text> {
   all = in_order(cartons)
+  report(all, if is_sound(all) { all } else { none })
+}
+
+pub fn lines_with_tipping(cartons: [Carton]) -> List<Text> {
+  all = in_order(cartons)
+  if not passes_every_check(all) {
+    faults = all.filter(carton => tips(carton, all)).map(carton => tip_line(carton, all))
+    return report(all, none) + section("Tipping", faults)
+  }
+
+  attempt = load(all)
+  report(all, if attempt.order.size == all.size { attempt.order } else { none })
+    + section("Tipping", attempt.lines)
+}
+
+// A stack that fails has no order.
+fn report(all: [Carton], order: [Carton]?) -> List<Text> {
   overloads = all.filter(carton => is_crushed(carton, all)).map(carton => {
     load = rounded_up(carried_by(carton, all))
     "{carton.name} carries {load} kg, over its limit of {plain(carton.limit.units)} kg"
   })
 
-  summary(all)
-    + loading_order(all)
+  summary(all, order is not none)
+    + loading_order(all, order)
     + section("Overhangs", all.flat_map(carton => overhang_lines(carton, all)))
     + section("Overloaded", overloads)
     + section("Unsupported", all.filter_map(carton => lack_of_support(carton, all)))
@@ -60,7 +78,7 @@ fn gross(carton: Carton, all: [Carton]) -> Grams {
   whole(carton.weight.units).plus(carried_by(carton, all))
 }
 
-fn summary(all: [Carton]) -> List<Text> {
+fn summary(all: [Carton], passes: Bool) -> List<Text> {
   var total = whole(0), on_pallet = whole(0), stranded = whole(0)
   for carton in all {
     total = total.plus(whole(carton.weight.units))
@@ -71,7 +89,7 @@ fn summary(all: [Carton]) -> List<Text> {
     }
   }
 
-  verdict = if is_sound(all) { "PASS" } else { "FAIL" }
+  verdict = if passes { "PASS" } else { "FAIL" }
   var text: List<Text> = [
     if all.size == 1 { "{verdict}: 1 carton" } else { "{verdict}: {all.size} cartons" },
     "Total weight: {rounded_up(total)} kg",
@@ -82,10 +100,10 @@ fn summary(all: [Carton]) -> List<Text> {
   text
 }
 
-fn loading_order(all: [Carton]) -> List<Text> {
-  if not is_sound(all) { return ["", "Loading order: none, since the stack fails"] }
+fn loading_order(all: [Carton], order: [Carton]?) -> List<Text> {
+  steps = order else return ["", "Loading order: none, since the stack fails"]
   var rows: List<Text> = ["step | carton | x | y | z | carries | limit | rests on"]
-  for carton in all {
+  for carton in steps {
     corner = "{carton.footprint.left} | {carton.footprint.back} | {carton.bottom}"
     loads = "{rounded_up(carried_by(carton, all))} | {plain(carton.limit.units)}"
     rows.push("{rows.size} | {carton.name} | {corner} | {loads} | {base_names(carton, all)}")
@@ -108,6 +126,25 @@ fn lack_of_support(carton: Carton, all: [Carton]) -> Text? {
   if stands(carton, all) { return none }
   if held_squares(carton, all).is_empty() { return "{carton.name} rests on nothing" }
   "{carton.name} has its center on or past the edge of its support ({base_names(carton, all)})"
+}
+
+fn tip_line(carton: Carton, all: [Carton]) -> Text {
+  pile = pile_of(carton, all)
+  grams = weighted(pile, _ => 1)
+  weight = rounded_up(Grams { over: Integer.from_i128(grams), under: Integer.from_int(1) })
+  x = nearest(weighted(pile, base => base.left + base.right), 2 * grams)
+  y = nearest(weighted(pile, base => base.back + base.front), 2 * grams)
+  "{carton.name} tips with its pile of {weight} kg, centered at x {x}, y {y}"
+}
+
+// Tries each coordinate that the model's stacks can have. Of two that are as near, the later wins.
+fn nearest(over: i128, under: i128) -> Text {
+  var best = -20
+  for mm in -20..=20 {
+    if (under * mm - over).abs() <= (under * best - over).abs() { best = mm }
+  }
+
+  if over % under == 0 { "{best}" } else { "~{best}" }
 }
 
 fn section(title: Str, items: List<Text>) -> List<Text> {
