@@ -1,6 +1,6 @@
 // Chooses an order in which nothing tips at any step. Cartons are given by their positions in the
 // stack, which is in the usual order.
-import ./piles { Piles }
+import ./piles { Piles, Pivot }
 import ./stack { Placement }
 
 // `carton` was ready at this step, counting from 1, but would have tipped the carton `tipped`.
@@ -14,43 +14,78 @@ pub type Loading =
 
 // Each step places the first carton that's ready and tips nothing. No step is ever taken back.
 pub fn choose_order(stack: [Placement]) -> Loading {
-  var progress = Progress(stack), piles = Piles(stack)
-  var order = List<Size>(), waits = Map<Size, Holdup>()
-  for step in 1..stack.size + 1 {
-    var holdups = List<Holdup>(), chosen: Size? = none
-    for at in 0..stack.size {
-      if not progress.is_ready(stack, at) { continue }
-      tipped = piles.lowest_tipped_by(stack, at) else {
-        chosen = at
-        break
-      }
-
-      holdups.push(Holdup { carton: at, step, tipped })
+  var loader = Loader(stack)
+  for _ in 0..stack.size {
+    next = loader.choose_next(stack) else {
+      holdups = loader.holdups(stack)
+      return :stopped(loader.order, holdups)
     }
 
-    next = chosen else return :stopped(order, holdups)
-    for holdup in holdups { _ = waits.get_or_insert(holdup.carton, holdup) }
-
-    progress.is_placed[next] = true
-    piles.add(stack, next)
-    order.push(next)
+    loader.place(stack, next)
   }
 
-  :complete(order, waits)
+  :complete(loader.order, loader.waits)
 }
 
-type Progress {
+type Loader {
+  order: List<Size> = [],
+  waits: Map<Size, Holdup> = Map(),
+  piles: Piles,
   is_placed: List<Bool>,
   // For each carton, how many of the first cartons are known to be placed or not beneath it.
   cleared: List<Size>,
+  // For each carton, the edge that last held it up.
+  pivots: List<Pivot?>,
 }
 
-fn Progress.new(stack: [Placement]) -> Progress {
-  Progress { is_placed: List.filled(stack.size, false), cleared: List.filled(stack.size, 0) }
+fn Loader.new(stack: [Placement]) -> Loader {
+  Loader {
+    piles: Piles(stack),
+    is_placed: List.filled(stack.size, false),
+    cleared: List.filled(stack.size, 0),
+    pivots: List.filled(stack.size, none),
+  }
+}
+
+fn Loader.choose_next(edit self, stack: [Placement]) -> Size? {
+  for at in 0..stack.size {
+    if not @is_ready(stack, at) { continue }
+
+    // Thousands of cartons may wait for thousands of steps, and nearly always for the same reason.
+    if @pivots[at] is some(last) and @piles.would_tip_over(stack, at, last) { continue }
+
+    pivot = @piles.lowest_pivot(stack, at) else return at
+    @pivots[at] = pivot
+    if not @waits.has(at) { @waits[at] = @holdup(at, pivot) }
+  }
+
+  none
+}
+
+fn Loader.place(edit self, stack: [Placement], at: Size) {
+  @order.push(at)
+  @is_placed[at] = true
+  @piles.add(stack, at)
+}
+
+// This doesn't use `pivots`, since by now a carton may tip a lower one as well.
+fn Loader.holdups(edit self, stack: [Placement]) -> List<Holdup> {
+  var holdups = List<Holdup>()
+  for at in 0..stack.size {
+    if @is_ready(stack, at) and @piles.lowest_pivot(stack, at) is some(pivot) {
+      holdups.push(@holdup(at, pivot))
+    }
+  }
+
+  holdups
+}
+
+fn Loader.holdup(self, at: Size, pivot: Pivot) -> Holdup {
+  Holdup { carton: at, step: @order.size + 1, tipped: pivot.base }
 }
 
 // Whether a carton is still to be placed, and every carton beneath it has been.
-fn Progress.is_ready(edit self, stack: [Placement], at: Size) -> Bool {
+fn Loader.is_ready(edit self, stack: [Placement], at: Size) -> Bool {
   if @is_placed[at] { return false }
   for other in @cleared[at]..at {
     if not @is_placed[other] and stack[other].carton.is_beneath(stack[at].carton) {

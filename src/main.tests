@@ -124,6 +124,8 @@ test "a load just over its limit is never printed as equal to it" with scenarios
 test "a plan with no cartons passes" with scenarios {
   with_tool(() => {
     expect check_rows([]).stdout.starts_with("PASS: 0 cartons\nTotal weight: 0 kg\n")
+    expect check_rows([], "--tipping")
+      == CommandResult { stdout: check_rows([]).stdout + "\nTipping: none\n" }
   })
 }
 
@@ -139,6 +141,20 @@ test "a pile's center is rounded to the nearest mm, and a half to the greater" w
   with_tool(() => {
     expect check_rows(rows, "--tipping").stdout
       .ends_with("Tipping:\n  base tips with its pile of 2 kg, centered at x ~0, y ~-1\n")
+  })
+}
+
+test "a stop names the lowest carton that would tip by then" with scenarios {
+  // Until the ballast is placed, left would tip only the stub and the plank.
+  rows = [
+    "post,500,0,0,200,9,1,99,99", "tray,0,0,1,1200,9,1,10,99", "stand,0,0,2,100,9,9,0,99",
+    "stub,550,0,2,100,9,1,0,99", "plank,400,0,3,400,9,1,1,99", "left,400,0,4,100,9,1,10,0",
+    "right,700,0,4,100,9,1,10,0", "ballast,0,0,11,100,9,1,2,0",
+  ]
+
+  with_tool(() => {
+    expect check_rows(rows, "--tipping").stdout
+      .ends_with("stops after step 6\n  left would tip tray\n  right would tip stub\n")
   })
 }
 

@@ -14,6 +14,9 @@ pub type Piles {
   pub readonly masses: List<Mass>,
 }
 
+// An edge of the support of the carton at position `base`.
+pub data Pivot { base: Size, edge: Edge }
+
 // Returns the stack's piles, with no cartons in them yet.
 pub fn Piles.new(stack: [Placement]) -> Piles {
   var enclosing = List<Size?>()
@@ -42,17 +45,26 @@ pub fn Piles.is_tipping(self, base: Size) -> Bool {
   @edges[base].any(edge => tips_over(@masses[base], edge))
 }
 
-// Returns the lowest carton that would tip if the one at position `at` were added to its pile.
-pub fn Piles.lowest_tipped_by(self, stack: [Placement], at: Size) -> Size? {
+// If the carton at position `at` were added, returns an edge of the lowest carton that it would
+// tip.
+pub fn Piles.lowest_pivot(self, stack: [Placement], at: Size) -> Pivot? {
   added = Mass.of(stack[at].carton)
-  var next: Size? = at, lowest: Size? = none
+  var next: Size? = at, lowest: Pivot? = none
   while next is some(base) {
     pile = @masses[base].plus(added)
-    if @edges[base].any(edge => tips_over(pile, edge)) { lowest = base }
+    if @edges[base].first_where(each => tips_over(pile, each)) is some(edge) {
+      lowest = Pivot { base, edge }
+    }
+
     next = @enclosing[base]
   }
 
   lowest
+}
+
+// `pivot` has to be one that `lowest_pivot` once returned for the same carton.
+pub fn Piles.would_tip_over(self, stack: [Placement], at: Size, pivot: Pivot) -> Bool {
+  tips_over(@masses[pivot.base].plus(Mass.of(stack[at].carton)), pivot.edge)
 }
 
 // Returns the smallest pile that has all of a carton's supports.

@@ -19,3 +19,8 @@ BEGIN {
 "$PROGRAM" --pallet 1200x800 plan.csv > out
 printf 'PASS: 10,000 cartons\nTotal weight: 1250 kg\nLoad on the pallet: 1250 kg\n' > expected
 head -n 3 out | diff expected -
+
+# Nothing tips, so --tipping only adds its section.
+printf '\nTipping: none\n' >> out
+"$PROGRAM" --pallet 1200x800 --tipping plan.csv > tipping
+cmp out tipping
