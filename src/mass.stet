@@ -5,6 +5,13 @@ import ./carton { Carton }
 // it's whole. One carton's is under 2^94, so billions of them fit.
 pub data Mass { grams: i128 = 0, moment_x: i128 = 0, moment_y: i128 = 0 }
 
+// The same, with no limit on its numbers.
+pub spec data ExactMass { grams: Int, moment_x: Int, moment_y: Int }
+
+pub spec fn Mass.exact(self) -> ExactMass {
+  ExactMass { grams: @grams, moment_x: @moment_x, moment_y: @moment_y }
+}
+
 pub fn Mass.of(carton: Carton) -> Mass {
   grams = i128(carton.weight.units)
   base = carton.footprint
