@@ -46,7 +46,7 @@ pub spec fn is_hull_of(edges: [Edge], contacts: [Rect]) -> Bool {
 
 // Returns the edges in order around the hull, as if wrapping a string around the contacts.
 pub fn edges_around(contacts: [Rect]) -> List<Edge> {
-  claim contacts.is_empty() or is_hull_of(result, contacts)
+  claim if contacts.is_empty() { result.is_empty() } else { is_hull_of(result, contacts) }
 
   corners = corners_of(contacts)
   start = corners.min_by(corner => (corner.x, corner.y)) else return []

@@ -2,10 +2,10 @@
 import ./balance
 import ./carton { Carton }
 import ./geometry { Rect }
-import ./loading { Loading, choose_order }
+import ./loading { Loading, choose_order, usual_order }
 import ./loads { Loads, is_shared_by_area, partial_loads_are_lighter, share_weight }
 import ./mass { Mass }
-import ./piles { Piles }
+import ./piles { Piles, pile_mass, tips }
 import ./stack { Placement, arrange, is_built_upward, partial_plan_is_a_prefix }
 
 // Cartons are given by their positions in the stack.
@@ -87,28 +87,55 @@ pub fn inspect(stack: [Placement]) -> Inspection {
   Inspection { loads, unsupported, overloaded }
 }
 
+// Whether these are just the supported cartons that tip in the finished stack, with their piles.
+spec fn are_tips_of(stack: [Placement], listed: [Tip]) -> Bool {
+  all = usual_order(stack.size)
+  (every at, placed in stack {
+    (any tip in listed { tip.carton == at }) == (stands(placed) and tips(stack, all, at))
+  })
+    and every tip in listed {
+      tip.carton < stack.size and tip.pile.exact() == pile_mass(stack, all, tip.carton)
+    }
+}
+
 pub fn inspect_with_tipping(stack: [Placement]) -> Inspection {
   proved require is_built_upward(stack)
   claim result.keeps_weight_of(stack)
 
   found = inspect(stack)
-  tips = finished_tips(stack)
-  is_sound = found.passes() and tips.is_empty()
-  tipping: Tipping = if is_sound { :sound(choose_order(stack)) } else { :unsound(tips) }
+  tipped = finished_tips(stack)
+  is_sound = found.passes() and tipped.is_empty()
+  tipping: Tipping = if is_sound { :sound(choose_order(stack)) } else { :unsound(tipped) }
   Inspection { ..found, tipping }
 }
 
 fn finished_tips(stack: [Placement]) -> List<Tip> {
-  var piles = Piles(stack), tips = List<Tip>()
-  for at in 0..stack.size { piles.add(stack, at) }
+  proved require is_built_upward(stack)
+  claim are_tips_of(stack, result)
+
+  var piles = Piles(stack), tipped = List<Tip>()
+  for at in 0..stack.size {
+    invariant piles.holds(stack, usual_order(at))
+
+    piles.add(stack, at)
+  }
 
   for at, placed in stack {
+    invariant every other in 0..stack.size {
+      (any tip in tipped { tip.carton == other })
+        == (other < at and stands(stack[other]) and tips(stack, usual_order(stack.size), other))
+    }
+
+    invariant every tip in tipped {
+      tip.carton < at and tip.pile.exact() == pile_mass(stack, usual_order(stack.size), tip.carton)
+    }
+
     if piles.is_tipping(at) and is_supported(placed) {
-      tips.push(Tip { carton: at, pile: piles.masses[at] })
+      tipped.push(Tip { carton: at, pile: piles.masses[at] })
     }
   }
 
-  tips
+  tipped
 }
 
 fn is_supported(placed: Placement) -> Bool {

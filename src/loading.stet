@@ -1,7 +1,9 @@
 // Chooses an order in which nothing tips at any step. Cartons are given by their positions in the
 // stack, which is in the usual order.
-import ./piles { Piles, Pivot }
-import ./stack { Placement }
+import ./piles { Piles, Pivot, is_lowest_to_tip, is_steady, tipped_by_adding }
+import ./stack { Placement, is_built_upward }
+
+part proofs/loading
 
 // `carton` was ready at this step, counting from 1, but would have tipped the carton `tipped`.
 pub data Holdup { carton: Size, step: Int, tipped: Size }
@@ -12,15 +14,66 @@ pub type Loading =
   // After these steps, every carton that's ready is held up.
   | stopped(order: List<Size>, holdups: List<Holdup>)
 
+pub spec fn usual_order(count: Size) -> [Size] {
+  claim result.size == count and every step, at in result { at == step }
+
+  if count == 0 { return [] }
+  last: Size = count - 1
+  usual_order(last) + [last]
+}
+
+// Whether a carton is still to be placed, and every carton beneath it has been. Those are all
+// earlier in the stack.
+pub spec fn is_ready(stack: [Placement], loaded: [Size], at: Size) -> Bool {
+  at < stack.size and not loaded.has(at) and every other in 0..at {
+    loaded.has(other) or not stack[other].carton.is_beneath(stack[at].carton)
+  }
+}
+
+pub spec fn can_place(stack: [Placement], loaded: [Size], at: Size) -> Bool {
+  is_ready(stack, loaded, at) and is_steady(stack, loaded + [at])
+}
+
+pub spec fn is_next(stack: [Placement], loaded: [Size], at: Size) -> Bool {
+  can_place(stack, loaded, at) and every other in 0..at { not can_place(stack, loaded, other) }
+}
+
+pub spec fn follows_rule(stack: [Placement], order: [Size]) -> Bool {
+  every step, at in order { is_next(stack, order[..step], at) }
+}
+
+// Whether these are just the cartons that are ready, each with the lowest that it would tip.
+pub spec fn explains_stop(stack: [Placement], order: [Size], holdups: [Holdup]) -> Bool {
+  (every at in 0..stack.size {
+    is_ready(stack, order, at) == any each in holdups { each.carton == at }
+  }) and every each in holdups { is_lowest_to_tip(stack, order + [each.carton], each.tipped) }
+}
+
+pub spec fn Loading.is_right_for(self, stack: [Placement]) -> Bool {
+  match self {
+    :complete(order, _) => follows_rule(stack, order) and order.size == stack.size
+    :stopped(order, holdups) => follows_rule(stack, order)
+      and order.size < stack.size
+      and explains_stop(stack, order, holdups)
+  }
+}
+
 // Each step places the first carton that's ready and tips nothing. No step is ever taken back.
 pub fn choose_order(stack: [Placement]) -> Loading {
+  proved require is_built_upward(stack)
+  claim result.is_right_for(stack)
+
   var loader = Loader(stack)
-  for _ in 0..stack.size {
+  for step in 0..stack.size {
+    invariant loader.is_valid(stack) and loader.order.size == step
+    invariant follows_rule(stack, loader.order)
+
     next = loader.choose_next(stack) else {
       holdups = loader.holdups(stack)
       return :stopped(loader.order, holdups)
     }
 
+    proof one_more_step(stack, loader.order, next)
     loader.place(stack, next)
   }
 
@@ -39,6 +92,9 @@ type Loader {
 }
 
 fn Loader.new(stack: [Placement]) -> Loader {
+  proved require is_built_upward(stack)
+  claim result.is_valid(stack) and result.order.is_empty()
+
   Loader {
     piles: Piles(stack),
     is_placed: List.filled(stack.size, false),
@@ -48,7 +104,15 @@ fn Loader.new(stack: [Placement]) -> Loader {
 }
 
 fn Loader.choose_next(edit self, stack: [Placement]) -> Size? {
+  proved require @is_valid(stack)
+  claim @is_valid(stack) and @order == old @order
+  claim if result is some(at) { is_next(stack, @order, at) } else { is_stuck(stack, @order) }
+
   for at in 0..stack.size {
+    invariant @is_valid(stack) and @order == old @order
+    invariant every other in 0..at { not can_place(stack, @order, other) }
+
+    proof tipped_by_adding(@piles, stack, @order, at)
     if not @is_ready(stack, at) { continue }
 
     // Thousands of cartons may wait for thousands of steps, and nearly always for the same reason.
@@ -63,6 +127,9 @@ fn Loader.choose_next(edit self, stack: [Placement]) -> Size? {
 }
 
 fn Loader.place(edit self, stack: [Placement], at: Size) {
+  proved require @is_valid(stack), can_place(stack, @order, at)
+  claim @is_valid(stack) and @order == old @order + [at]
+
   @order.push(at)
   @is_placed[at] = true
   @piles.add(stack, at)
@@ -70,8 +137,20 @@ fn Loader.place(edit self, stack: [Placement], at: Size) {
 
 // This doesn't use `pivots`, since by now a carton may tip a lower one as well.
 fn Loader.holdups(edit self, stack: [Placement]) -> List<Holdup> {
+  proved require @is_valid(stack), is_stuck(stack, @order)
+  claim @order == old @order and explains_stop(stack, @order, result)
+
   var holdups = List<Holdup>()
   for at in 0..stack.size {
+    invariant @is_valid(stack) and @order == old @order
+    invariant every other in 0..stack.size {
+      (other < at and is_ready(stack, @order, other))
+        == any each in holdups { each.carton == other }
+    }
+
+    invariant every each in holdups { is_lowest_to_tip(stack, @order + [each.carton], each.tipped) }
+
+    proof tipped_by_adding(@piles, stack, @order, at)
     if @is_ready(stack, at) and @piles.lowest_pivot(stack, at) is some(pivot) {
       holdups.push(@holdup(at, pivot))
     }
@@ -84,8 +163,11 @@ fn Loader.holdup(self, at: Size, pivot: Pivot) -> Holdup {
   Holdup { carton: at, step: @order.size + 1, tipped: pivot.base }
 }
 
-// Whether a carton is still to be placed, and every carton beneath it has been.
 fn Loader.is_ready(edit self, stack: [Placement], at: Size) -> Bool {
+  proved require at < stack.size, @is_valid(stack)
+  claim @is_valid(stack) and @order == old @order and @piles == old @piles
+  claim result == is_ready(stack, @order, at)
+
   if @is_placed[at] { return false }
   for other in @cleared[at]..at {
     if not @is_placed[other] and stack[other].carton.is_beneath(stack[at].carton) {

@@ -12,6 +12,15 @@ pub spec fn Mass.exact(self) -> ExactMass {
   ExactMass { grams: @grams, moment_x: @moment_x, moment_y: @moment_y }
 }
 
+pub spec fn ExactMass.plus(self, carton: Carton) -> ExactMass {
+  (grams, base) = (carton.weight.units, carton.footprint)
+  ExactMass {
+    grams: @grams + grams,
+    moment_x: @moment_x + grams * (base.left + base.right),
+    moment_y: @moment_y + grams * (base.back + base.front),
+  }
+}
+
 pub fn Mass.of(carton: Carton) -> Mass {
   grams = i128(carton.weight.units)
   base = carton.footprint

@@ -1,0 +1,33 @@
+part of loading
+
+spec fn is_stuck(stack: [Placement], loaded: [Size]) -> Bool {
+  every at: Size { not can_place(stack, loaded, at) }
+}
+
+// Whether nothing tips so far, and all that the loader remembers is true.
+spec fn Loader.is_valid(self, stack: [Placement]) -> Bool {
+  @is_placed.size == stack.size
+    and @cleared.size == stack.size
+    and @pivots.size == stack.size
+    and @piles.holds(stack, @order)
+    and is_steady(stack, @order)
+    and (every at, is_placed in @is_placed { is_placed == @order.has(at) })
+    and (every at, count in @cleared {
+      count <= at and every other in 0..count {
+        @is_placed[other] or not stack[other].carton.is_beneath(stack[at].carton)
+      }
+    })
+    and every at, last in @pivots {
+      if last is some(pivot) { @piles.is_pivot_for(stack, at, pivot) }
+    }
+}
+
+proof fn one_more_step(stack: [Placement], order: [Size], next: Size) {
+  require follows_rule(stack, order), is_next(stack, order, next)
+  claim follows_rule(stack, order + [next])
+
+  longer = order + [next]
+  prove every step, at in longer { is_next(stack, longer[..step], at) } by {
+    prove longer[..step] == order[..step]
+  }
+}
