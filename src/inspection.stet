@@ -2,7 +2,10 @@
 import ./balance
 import ./carton { Carton }
 import ./geometry { Rect }
-import ./loading { Loading, choose_order, usual_order }
+import ./loading {
+  Loading, choose_order, complete_order_is_safe, is_safe, is_usual_order_steady,
+  steady_order_is_kept, usual_order,
+}
 import ./loads { Loads, is_shared_by_area, partial_loads_are_lighter, share_weight }
 import ./mass { Mass }
 import ./piles { Piles, pile_mass, tips }
@@ -58,6 +61,7 @@ pub spec fn Inspection.keeps_weight_of(self, stack: [Placement]) -> Bool {
 pub fn inspect(stack: [Placement]) -> Inspection {
   proved require is_built_upward(stack)
   claim result.is_verdict_on(stack)
+  claim result.tipping is none
   claim every at, placed in stack { result.unsupported.has(at) == not stands(placed) }
   claim every at, placed in stack {
     result.overloaded.has(at) == not is_within_limit(at, placed, result.loads)
@@ -101,12 +105,38 @@ spec fn are_tips_of(stack: [Placement], listed: [Tip]) -> Bool {
 pub fn inspect_with_tipping(stack: [Placement]) -> Inspection {
   proved require is_built_upward(stack)
   claim result.keeps_weight_of(stack)
+  claim Inspection { ..result, tipping: none } == inspect(stack)
+  claim match result.tipping {
+    some(:unsound(listed)) =>
+      are_tips_of(stack, listed) and not (listed.is_empty() and inspect(stack).passes())
+    some(:sound(loading)) =>
+      are_tips_of(stack, []) and inspect(stack).passes() and loading.is_right_for(stack)
+    none => false
+  }
+
+  // A stack passes only if it does without this check, and loading doesn't stop.
+  claim result.passes()
+    == (inspect(stack).passes() and result.tipping is some(:sound(:complete(_, _))))
+
+  // If nothing tips at any step of the usual order, a stack still passes, in that order.
+  claim if inspect(stack).passes() and is_usual_order_steady(stack) {
+    result.passes()
+      and result.tipping is some(:sound(:complete(order, _)))
+      and order == usual_order(stack.size)
+  }
 
   found = inspect(stack)
   tipped = finished_tips(stack)
-  is_sound = found.passes() and tipped.is_empty()
-  tipping: Tipping = if is_sound { :sound(choose_order(stack)) } else { :unsound(tipped) }
-  Inspection { ..found, tipping }
+  if not found.passes() or not tipped.is_empty() {
+    return Inspection { ..found, tipping: :unsound(tipped) }
+  }
+
+  loading = choose_order(stack)
+  proof {
+    if is_usual_order_steady(stack) { steady_order_is_kept(stack, loading) }
+  }
+
+  Inspection { ..found, tipping: :sound(loading) }
 }
 
 fn finished_tips(stack: [Placement]) -> List<Tip> {
@@ -184,4 +214,18 @@ pub proof fn every_partial_stack_passes(
     limit = stack[at].carton.limit.units * full.loads.parts_per_gram.value()
     mul_monotonic(full.loads.carried[at].value(), limit, partial.loads.parts_per_gram.value())
   }
+}
+
+pub proof fn tipping_order_is_safe(
+  cartons: [Carton],
+  deck: Rect,
+  stack: [Placement],
+  order: [Size],
+) {
+  require arrange(cartons, deck) returns whole and whole == stack
+  require inspect_with_tipping(stack).tipping is some(:sound(:complete(chosen, _)))
+    and chosen == order
+  claim is_safe(stack, order)
+
+  complete_order_is_safe(stack, deck, order)
 }

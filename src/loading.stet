@@ -1,7 +1,8 @@
 // Chooses an order in which nothing tips at any step. Cartons are given by their positions in the
 // stack, which is in the usual order.
+import ./geometry { Rect }
 import ./piles { Piles, Pivot, is_lowest_to_tip, is_steady, tipped_by_adding }
-import ./stack { Placement, is_built_upward }
+import ./stack { Placement, is_arranged, is_built_upward }
 
 part proofs/loading
 
@@ -16,6 +17,7 @@ pub type Loading =
 
 pub spec fn usual_order(count: Size) -> [Size] {
   claim result.size == count and every step, at in result { at == step }
+  claim every at: Size { result.has(at) == (at < count) }
 
   if count == 0 { return [] }
   last: Size = count - 1
@@ -78,6 +80,62 @@ pub fn choose_order(stack: [Placement]) -> Loading {
   }
 
   :complete(loader.order, loader.waits)
+}
+
+// What a loader relies on: each carton comes once, none has to go under or support one that's
+// already there, and nothing tips wherever the loader stops.
+pub spec fn is_safe(stack: [Placement], order: [Size]) -> Bool {
+  order.size == stack.size
+    and (every at in order { at < stack.size })
+    and (every at in 0..stack.size { order.has(at) })
+    and (every i, one in order {
+      every j, other in order {
+        j < i
+          or (not stack[other].carton.is_beneath(stack[one].carton)
+            and stack[one].carton.contact_with(stack[other].carton) is none)
+      }
+    })
+    and every count in 0..=order.size { is_steady(stack, order[..count]) }
+}
+
+pub proof fn complete_order_is_safe(stack: [Placement], deck: Rect, order: [Size]) {
+  require is_arranged(stack, deck), follows_rule(stack, order), order.size == stack.size
+  claim is_safe(stack, order)
+
+  prove every i, one in order { is_ready(stack, order[..i], one) }
+  prove every i, one in order {
+    every j in 0..i { order[j] != one }
+  }
+
+  pigeonhole_in_range(order, at => at, 0, stack.size)
+  prove every i, one in order {
+    every j, other in order {
+      if stack[other].carton.is_beneath(stack[one].carton) { j < i }
+    }
+  }
+
+  prove every count in 0..=order.size { is_steady(stack, order[..count]) } by {
+    if count > 0 {
+      prove can_place(stack, order[..count - 1], order[count - 1])
+      prove order[..count] == order[..count - 1] + [order[count - 1]]
+    }
+  }
+}
+
+pub spec fn is_usual_order_steady(stack: [Placement]) -> Bool {
+  every count: Size { count > stack.size or is_steady(stack, usual_order(count)) }
+}
+
+pub proof fn steady_order_is_kept(stack: [Placement], loading: Loading) {
+  require is_usual_order_steady(stack), loading.is_right_for(stack)
+  claim loading is :complete(order, _) and order == usual_order(stack.size)
+
+  steps = match loading {
+    :complete(order, _) => order
+    :stopped(order, _) => order
+  }
+
+  starts_as_usual(stack, steps, steps.size)
 }
 
 type Loader {

@@ -31,3 +31,21 @@ proof fn one_more_step(stack: [Placement], order: [Size], next: Size) {
     prove longer[..step] == order[..step]
   }
 }
+
+proof fn starts_as_usual(stack: [Placement], order: [Size], count: Size) {
+  require is_usual_order_steady(stack),
+    follows_rule(stack, order),
+    count <= order.size <= stack.size <= Size.max_items()
+  claim order[..count] == usual_order(count)
+  claim count == stack.size or can_place(stack, order[..count], count)
+  decreases count
+
+  if count > 0 {
+    starts_as_usual(stack, order, count - 1)
+    prove is_next(stack, order[..count - 1], order[count - 1])
+    prove order[count - 1] == count - 1
+  }
+
+  prove order[..count] == usual_order(count)
+  if count < stack.size { prove usual_order(count + 1) == usual_order(count) + [count] }
+}
