@@ -4,12 +4,17 @@ import ./carton { Carton }
 import ./geometry { Rect }
 import ./loading {
   Loading, choose_order, complete_order_is_safe, is_safe, is_usual_order_steady,
-  steady_order_is_kept, usual_order,
+  steady_order_is_kept,
 }
 import ./loads { Loads, is_shared_by_area, partial_loads_are_lighter, share_weight }
 import ./mass { Mass }
 import ./piles { Piles, pile_mass, tips }
-import ./stack { Placement, arrange, is_built_upward, partial_plan_is_a_prefix }
+import ./stack {
+  Placement, arrange, has_all_supports, has_carton, is_arranged_as_a_part, is_built_upward,
+  is_part_of, partial_plan_is_a_prefix, positions_in, renumbered, usual_order,
+}
+
+part proofs/inspection
 
 // Cartons are given by their positions in the stack.
 pub data Inspection {
@@ -209,11 +214,9 @@ pub proof fn every_partial_stack_passes(
   require full.passes()
   claim partial.passes()
 
-  partial_loads_are_lighter(stack, count, full.loads, partial.loads)
-  prove every at in 0..count { is_within_limit(at, stack[at], partial.loads) } by {
-    limit = stack[at].carton.limit.units * full.loads.parts_per_gram.value()
-    mul_monotonic(full.loads.carried[at].value(), limit, partial.loads.parts_per_gram.value())
-  }
+  kept = usual_order(count)
+  prove every at in 0..count { renumbered(stack[at].contacts, kept) == stack[at].contacts }
+  every_part_passes(stack, stack[..count], kept, full, partial)
 }
 
 pub proof fn tipping_order_is_safe(
@@ -228,4 +231,37 @@ pub proof fn tipping_order_is_safe(
   claim is_safe(stack, order)
 
   complete_order_is_safe(stack, deck, order)
+}
+
+// Take the cartons up to any step of a safe order, as a plan of their own. It's accepted, and
+// none of them is unsupported or overloaded.
+pub proof fn every_step_of_a_safe_order_passes(
+  cartons: [Carton],
+  deck: Rect,
+  stack: [Placement],
+  order: [Size],
+  count: Int,
+  loaded: [Carton],
+) {
+  require arrange(cartons, deck) returns whole and whole == stack
+  require inspect(stack).passes(), is_safe(stack, order)
+  require 0 <= count <= order.size
+  require is_permutation(loaded, order[..count].map(at => stack[at].carton))
+  claim arrange(loaded, deck) returns partial
+    and if inspect(partial) returns found { found.passes() }
+
+  steps = order[..count].map(at => stack[at].carton)
+  prove every i, one in steps {
+    every j, other in steps { i == j or not other.collides_with(one) }
+  }
+
+  prove every one in loaded { loaded.count(other => other.collides_with(one)) <= 1 }
+  if arrange(loaded, deck) returns partial
+      and inspect(stack) returns full
+      and inspect(partial) returns found {
+    prove every carton: Carton { has_carton(partial, carton) == steps.has(carton) }
+    safe_steps_have_supports(stack, order, count, partial)
+    is_arranged_as_a_part(partial, stack, deck)
+    every_part_passes(stack, partial, positions_in(stack, partial), full, found)
+  }
 }

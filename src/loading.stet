@@ -2,7 +2,7 @@
 // stack, which is in the usual order.
 import ./geometry { Rect }
 import ./piles { Piles, Pivot, is_lowest_to_tip, is_steady, tipped_by_adding }
-import ./stack { Placement, is_arranged, is_built_upward }
+import ./stack { Placement, is_arranged, is_built_upward, usual_order }
 
 part proofs/loading
 
@@ -14,15 +14,6 @@ pub type Loading =
   | complete(order: List<Size>, waits: Map<Size, Holdup>)
   // After these steps, every carton that's ready is held up.
   | stopped(order: List<Size>, holdups: List<Holdup>)
-
-pub spec fn usual_order(count: Size) -> [Size] {
-  claim result.size == count and every step, at in result { at == step }
-  claim every at: Size { result.has(at) == (at < count) }
-
-  if count == 0 { return [] }
-  last: Size = count - 1
-  usual_order(last) + [last]
-}
 
 // Whether a carton is still to be placed, and every carton beneath it has been. Those are all
 // earlier in the stack.
@@ -86,6 +77,7 @@ pub fn choose_order(stack: [Placement]) -> Loading {
 // already there, and nothing tips wherever the loader stops.
 pub spec fn is_safe(stack: [Placement], order: [Size]) -> Bool {
   order.size == stack.size
+    and order.all_distinct(at => at)
     and (every at in order { at < stack.size })
     and (every at in 0..stack.size { order.has(at) })
     and (every i, one in order {

@@ -5,7 +5,7 @@
 import big { Integer }
 import ./carton { Weight }
 import ./geometry { max_distance }
-import ./stack { Contact, Placement, Support, is_built_upward }
+import ./stack { Contact, Placement, Support, is_built_upward, is_part_of, renumbered }
 
 part proofs/loads
 
@@ -108,17 +108,18 @@ pub fn share_weight(stack: [Placement]) -> Loads {
 // No carton carries more partway through loading than it does at the end.
 pub proof fn partial_loads_are_lighter(
   stack: [Placement],
-  count: Int,
+  loaded: [Placement],
+  kept: [Size],
   full: Loads,
   partial: Loads,
 ) {
-  require 0 <= count <= stack.size, is_built_upward(stack)
-  require is_shared_by_area(stack, full), is_shared_by_area(stack[..count], partial)
-  claim every at in 0..count {
+  require is_part_of(loaded, stack, kept), is_built_upward(stack), is_built_upward(loaded)
+  require is_shared_by_area(stack, full), is_shared_by_area(loaded, partial)
+  claim every at in 0..loaded.size {
     partial.carried[at].value() * full.parts_per_gram.value()
-      <= full.carried[at].value() * partial.parts_per_gram.value()
+      <= full.carried[kept[at]].value() * partial.parts_per_gram.value()
   } by {
-    presses_less(:carton(at), 0, stack, count, full, partial)
+    presses_less(:carton(at), 0, 0, stack, loaded, kept, full, partial)
   }
 }
 

@@ -65,6 +65,57 @@ pub spec fn is_arranged(stack: [Placement], deck: Rect) -> Bool {
   }
 }
 
+pub spec fn usual_order(count: Size) -> [Size] {
+  claim result.size == count and every step, at in result { at == step }
+  claim every at: Size { result.has(at) == (at < count) }
+
+  if count == 0 { return [] }
+  last: Size = count - 1
+  usual_order(last) + [last]
+}
+
+// Whether `partial` is just the cartons at the positions `kept`, each with all of its contacts.
+pub spec fn is_part_of(partial: [Placement], stack: [Placement], kept: [Size]) -> Bool {
+  picks_cartons(partial, stack, kept) and every at, placed in partial {
+    stack[kept[at]].contacts == renumbered(placed.contacts, kept)
+  }
+}
+
+pub spec fn picks_cartons(partial: [Placement], stack: [Placement], kept: [Size]) -> Bool {
+  kept.size == partial.size and every at, position in kept {
+    position < stack.size
+      and stack[position].carton == partial[at].carton
+      and every earlier in 0..at { kept[earlier] < position }
+  }
+}
+
+pub spec fn renumbered(contacts: [Contact], kept: [Size]) -> [Contact] {
+  contacts.map(contact => Contact { support: contact.support.in_whole(kept), rect: contact.rect })
+}
+
+pub spec fn Support.in_whole(self, kept: [Size]) -> Support {
+  if self is :carton(at) and at < kept.size { :carton(kept[at]) } else { self }
+}
+
+// Whether `partial` has only cartons of the stack, and has all that they rest on there.
+pub spec fn has_all_supports(partial: [Placement], stack: [Placement]) -> Bool {
+  every placed in partial {
+    has_carton(stack, placed.carton) and every lower in stack {
+      placed.carton.contact_with(lower.carton) is none or has_carton(partial, lower.carton)
+    }
+  }
+}
+
+pub spec fn has_carton(stack: [Placement], carton: Carton) -> Bool {
+  any placed in stack { placed.carton == carton }
+}
+
+pub spec fn positions_in(stack: [Placement], partial: [Placement]) -> [Size] {
+  partial.map(
+    placed => Size.of(stack.find_where(each => each.carton == placed.carton) else 0) else 0
+  )
+}
+
 // Returns the cartons from the bottom up. Those at one height go from back to front, and then from
 // left to right, so that a loader at the front starts with the farthest.
 pub fn arrange(cartons: [Carton], deck: Rect) -> List<Placement> {

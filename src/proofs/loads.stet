@@ -179,38 +179,42 @@ proof fn stays_settled(at: Int, stack: [Placement], before: Loads, after: Loads)
 // ## Why a partial stack's loads are lighter
 // From the top down: if all that's above a carton presses no harder, then nor does that carton.
 
+// `next` is the first of the loaded cartons that's at position `first` or later in the stack.
 proof fn presses_less(
   support: Support,
   first: Int,
+  next: Int,
   stack: [Placement],
-  count: Int,
+  loaded: [Placement],
+  kept: [Size],
   full: Loads,
   partial: Loads,
 ) {
-  require 0 <= count <= stack.size,
-    first >= 0,
-    is_built_upward(stack),
-    stack.size <= Size.max_items()
-  require is_shared_by_area(stack, full), is_shared_by_area(stack[..count], partial)
-  claim pressing_on(support, stack[..count], partial, first) * full.parts_per_gram.value()
-    <= pressing_on(support, stack, full, first) * partial.parts_per_gram.value()
+  require is_part_of(loaded, stack, kept), is_built_upward(stack), is_built_upward(loaded)
+  require first >= 0, 0 <= next <= loaded.size, next == loaded.size or first <= kept[next]
+  require if support is :carton(at) { at < loaded.size }
+  require is_shared_by_area(stack, full), is_shared_by_area(loaded, partial)
+  claim pressing_on(support, loaded, partial, next) * full.parts_per_gram.value()
+    <= pressing_on(support.in_whole(kept), stack, full, first) * partial.parts_per_gram.value()
   decreases stack.size - first
 
   if first < stack.size {
-    presses_less(support, first + 1, stack, count, full, partial)
-    area = area_on(support, stack[first].contacts)
+    area = area_on(support.in_whole(kept), stack[first].contacts)
     at_end = pressure(full, first, stack[first]) * partial.parts_per_gram.value()
-    if first < count {
-      presses_less(:carton(first), first + 1, stack, count, full, partial)
-      only_later_cartons_press(first, 0, stack[..count], partial)
-      partway = pressure(partial, first, stack[first]) * full.parts_per_gram.value()
-      prove gross_load(partial, first, stack[first]) * full.parts_per_gram.value()
+    if next < loaded.size and kept[next] == first {
+      presses_less(support, first + 1, next + 1, stack, loaded, kept, full, partial)
+      presses_less(:carton(next), first + 1, next + 1, stack, loaded, kept, full, partial)
+      only_later_cartons_press(next, 0, loaded, partial)
+      only_later_cartons_press(first, 0, stack, full)
+      same_areas(support, next, loaded[next], stack[first], kept)
+      partway = pressure(partial, next, loaded[next]) * full.parts_per_gram.value()
+      prove gross_load(partial, next, loaded[next]) * full.parts_per_gram.value()
         <= gross_load(full, first, stack[first]) * partial.parts_per_gram.value()
       if not stack[first].contacts.is_empty() {
         supported = contact_area(stack[first])
         multiply_both_sides(
-          pressure(partial, first, stack[first]) * supported,
-          gross_load(partial, first, stack[first]),
+          pressure(partial, next, loaded[next]) * supported,
+          gross_load(partial, next, loaded[next]),
           full.parts_per_gram.value(),
         )
         multiply_both_sides(
@@ -221,8 +225,24 @@ proof fn presses_less(
       }
 
       mul_monotonic(partway, at_end, area)
+    } else {
+      presses_less(support, first + 1, next, stack, loaded, kept, full, partial)
+      mul_nonnegative(at_end, area)
     }
   }
+}
+
+proof fn same_areas(support: Support, at: Int, own: Placement, whole: Placement, kept: [Size]) {
+  require whole.contacts == renumbered(own.contacts, kept),
+    at <= kept.size,
+    rests_before(at, own.contacts)
+  require if support is :carton(below) { below < kept.size }
+  require every i, position in kept {
+    every earlier in 0..i { kept[earlier] < position }
+  }
+
+  claim contact_area(whole) == contact_area(own)
+  claim area_on(support.in_whole(kept), whole.contacts) == area_on(support, own.contacts)
 }
 
 proof fn only_later_cartons_press(at: Size, first: Int, stack: [Placement], loads: Loads) {

@@ -27,3 +27,63 @@ proof fn same_contacts(
 
   same_members_sorted(a.contacts, b.contacts, (one, other) => one.is_listed_before(other))
 }
+
+// ## Why cartons that have all of their supports rest just as they do in the whole stack
+
+pub proof fn is_arranged_as_a_part(partial: [Placement], stack: [Placement], deck: Rect) {
+  require is_arranged(partial, deck), is_arranged(stack, deck), has_all_supports(partial, stack)
+  require stack.size <= Size.max_items(), partial.size <= Size.max_items()
+  claim is_part_of(partial, stack, positions_in(stack, partial))
+
+  kept = positions_in(stack, partial)
+  prove every at, position in kept {
+    position < stack.size and stack[position].carton == partial[at].carton
+  }
+
+  prove picks_cartons(partial, stack, kept)
+  prove every at, placed in partial {
+    stack[kept[at]].contacts == renumbered(placed.contacts, kept)
+  } by {
+    keeps_contacts(partial, stack, deck, kept, at)
+  }
+}
+
+proof fn keeps_contacts(
+  partial: [Placement],
+  stack: [Placement],
+  deck: Rect,
+  kept: [Size],
+  at: Int,
+) {
+  require is_arranged(partial, deck), is_arranged(stack, deck), has_all_supports(partial, stack)
+  require picks_cartons(partial, stack, kept), 0 <= at < partial.size <= Size.max_items()
+  claim stack[kept[at]].contacts == renumbered(partial[at].contacts, kept)
+
+  (own, whole) = (partial[at], stack[kept[at]])
+  moved = renumbered(own.contacts, kept)
+  prove every contact: Contact {
+    own.contacts.has(contact) == is_real(contact, own.carton, partial[..at], deck)
+  }
+
+  prove every contact: Contact {
+    whole.contacts.has(contact) == is_real(contact, own.carton, stack[..kept[at]], deck)
+  }
+
+  prove every contact in moved { whole.contacts.has(contact) }
+  prove every contact in whole.contacts { moved.has(contact) } by {
+    prove is_real(contact, own.carton, stack[..kept[at]], deck)
+    if contact.support is :carton(below) {
+      prove has_carton(partial, stack[below].carton)
+      if partial.find_where(each => each.carton == stack[below].carton) is some(under) {
+        prove kept[under] == below
+        prove under < at
+        prove own.contacts.has(Contact { support: :carton(under), rect: contact.rect })
+      }
+    } else {
+      prove own.contacts.has(contact)
+    }
+  }
+
+  prove moved.strictly_sorted((one, other) => one.is_listed_before(other))
+  same_members_sorted(whole.contacts, moved, (one, other) => one.is_listed_before(other))
+}
