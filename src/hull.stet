@@ -54,8 +54,9 @@ pub fn edges_around(contacts: [Rect]) -> List<Edge> {
   var edges: List<Edge> = [edge]
   while edge.to != start {
     invariant edges.size >= 1 and edges[0].from == start and edges[edges.size - 1] == edge
-    invariant is_path(edges)
-    invariant every each in edges { is_outer(each, corners) }
+
+    // The edges join up, and each has all of the corners on its inner side.
+    invariant is_path(edges) and every each in edges { is_outer(each, corners) }
 
     edge = next_edge(edge.to, corners, proof_only(between(edge.from, edge.to)))
     edges.push(edge)
@@ -111,7 +112,6 @@ fn next_edge(from: Point, corners: [Point], heading: ProofOnly<Direction>) -> Ed
 
   var edge = Edge { from, to: from }
   for at, corner in corners {
-    invariant edge.from == from and corners.has(edge.to)
     invariant edge.to != from or every done in corners[..at] { done == from }
     invariant every done in corners[..at] { is_wrapped(from, edge.to, done) }
 

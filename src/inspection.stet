@@ -161,10 +161,6 @@ fn finished_tips(stack: [Placement]) -> List<Tip> {
         == (other < at and stands(stack[other]) and tips(stack, usual_order(stack.size), other))
     }
 
-    invariant every tip in tipped {
-      tip.carton < at and tip.pile.exact() == pile_mass(stack, usual_order(stack.size), tip.carton)
-    }
-
     if piles.is_tipping(at) and is_supported(placed) {
       tipped.push(Tip { carton: at, pile: piles.masses[at] })
     }
@@ -215,7 +211,6 @@ pub proof fn every_partial_stack_passes(
   claim partial.passes()
 
   kept = usual_order(count)
-  prove every at in 0..count { renumbered(stack[at].contacts, kept) == stack[at].contacts }
   every_part_passes(stack, stack[..count], kept, full, partial)
 }
 

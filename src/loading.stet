@@ -59,14 +59,12 @@ pub fn choose_order(stack: [Placement]) -> Loading {
   var loader = Loader(stack)
   for step in 0..stack.size {
     invariant loader.is_valid(stack) and loader.order.size == step
-    invariant follows_rule(stack, loader.order)
 
     next = loader.choose_next(stack) else {
       holdups = loader.holdups(stack)
       return :stopped(loader.order, holdups)
     }
 
-    proof one_more_step(stack, loader.order, next)
     loader.place(stack, next)
   }
 
@@ -95,23 +93,8 @@ pub proof fn complete_order_is_safe(stack: [Placement], deck: Rect, order: [Size
   claim is_safe(stack, order)
 
   prove every i, one in order { is_ready(stack, order[..i], one) }
-  prove every i, one in order {
-    every j in 0..i { order[j] != one }
-  }
 
   pigeonhole_in_range(order, at => at, 0, stack.size)
-  prove every i, one in order {
-    every j, other in order {
-      if stack[other].carton.is_beneath(stack[one].carton) { j < i }
-    }
-  }
-
-  prove every count in 0..=order.size { is_steady(stack, order[..count]) } by {
-    if count > 0 {
-      prove can_place(stack, order[..count - 1], order[count - 1])
-      prove order[..count] == order[..count - 1] + [order[count - 1]]
-    }
-  }
 }
 
 pub spec fn is_usual_order_steady(stack: [Placement]) -> Bool {
@@ -159,9 +142,6 @@ fn Loader.choose_next(edit self, stack: [Placement]) -> Size? {
   claim if result is some(at) { is_next(stack, @order, at) } else { is_stuck(stack, @order) }
 
   for at in 0..stack.size {
-    invariant @is_valid(stack) and @order == old @order
-    invariant every other in 0..at { not can_place(stack, @order, other) }
-
     proof tipped_by_adding(@piles, stack, @order, at)
     if not @is_ready(stack, at) { continue }
 
@@ -192,13 +172,10 @@ fn Loader.holdups(edit self, stack: [Placement]) -> List<Holdup> {
 
   var holdups = List<Holdup>()
   for at in 0..stack.size {
-    invariant @is_valid(stack) and @order == old @order
     invariant every other in 0..stack.size {
       (other < at and is_ready(stack, @order, other))
         == any each in holdups { each.carton == other }
     }
-
-    invariant every each in holdups { is_lowest_to_tip(stack, @order + [each.carton], each.tipped) }
 
     proof tipped_by_adding(@piles, stack, @order, at)
     if @is_ready(stack, at) and @piles.lowest_pivot(stack, at) is some(pivot) {

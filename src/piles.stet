@@ -66,11 +66,7 @@ pub fn Piles.new(stack: [Placement]) -> Piles {
   claim result.holds(stack, [])
 
   var enclosing = List<Size?>()
-  for at in 0..stack.size {
-    invariant enclosing.size == at and is_chained(stack, enclosing)
-
-    enclosing.push(smallest_pile_under(stack, at, enclosing))
-  }
+  for at in 0..stack.size { enclosing.push(smallest_pile_under(stack, at, enclosing)) }
 
   Piles {
     enclosing,
@@ -90,7 +86,6 @@ pub fn Piles.add(edit self, stack: [Placement], at: Size) {
   added = Mass.of(stack[at].carton)
   var next: Size? = at
   while next is some(base) {
-    invariant @enclosing == old @enclosing and @edges == old @edges and @masses.size == stack.size
     invariant every pile in 0..stack.size {
       @masses[pile].exact()
         == if is_in_pile(stack, pile, at) and not pile_has(stack, pile, next) {
@@ -204,7 +199,6 @@ fn smallest_pile_with(
 
   var one: Size = first, other: Size = second
   while one != other {
-    invariant one <= first and other <= second
     invariant every base: Size {
       has_both(stack, base, one, other) == has_both(stack, base, first, second)
     }

@@ -40,18 +40,8 @@ proof fn in_line(a: Direction, b: Direction, c: Direction) {
 
   prove dot(a, a) > 0
   prove dot(a, a) * b.x == dot(a, b) * a.x - cross(a, b) * a.y
-  prove dot(a, a) * b.y == dot(a, b) * a.y + cross(a, b) * a.x
   prove dot(a, a) * cross(b, c) == dot(a, b) * cross(a, c) - cross(a, b) * dot(a, c)
   prove dot(a, a) * dot(b, c) == dot(a, b) * dot(a, c) + cross(a, b) * cross(a, c)
-
-  signs_follow(dot(a, a), cross(b, c), dot(a, b), cross(a, c))
-  signs_follow(dot(a, a), dot(b, c), dot(a, b), dot(a, c))
-}
-
-proof fn signs_follow(a: Int, b: Int, c: Int, d: Int) {
-  require a > 0, a * b == c * d
-  claim if c > 0 { b.sign() == d.sign() }
-  claim if c < 0 { b.sign() == -d.sign() }
 }
 
 // On one side of a line, a turn from a to b and one the same way from b to c make one from a to c.
@@ -63,7 +53,6 @@ proof fn turns_add_up(a: Direction, b: Direction, c: Direction, way: Direction) 
 
   prove cross(a, b) * way.x == dot(way, a) * b.y - dot(way, b) * a.y
   prove cross(a, b) * way.y == dot(way, b) * a.x - dot(way, a) * b.x
-  prove dot(way, a) < 0 or dot(way, b) < 0
   prove cross(a, c) * dot(way, b) == cross(b, c) * dot(way, a) + cross(a, b) * dot(way, c)
 }
 
@@ -74,8 +63,6 @@ proof fn longer_edge_wraps(from: Point, last: Point, next: Point, point: Point) 
 
   (a, b) = (between(from, last), between(from, next))
   prove dot(a, between(last, next)) > 0
-  prove dot(a, a) > 0
-  prove dot(a, b) > 0
   prove bends_inward(a, between(next, point))
   in_line(a, b, between(next, point))
 }
@@ -89,9 +76,9 @@ proof fn wider_edge_wraps(heading: Direction, from: Point, last: Point, next: Po
 
   (a, b, c) = (between(from, last), between(from, next), between(from, point))
   prove cross(a, between(last, next)) == cross(a, b)
-  prove cross(a, between(last, point)) == cross(a, c)
   prove cross(b, between(next, point)) == cross(b, c)
   if point == from {
+    // An edge's start is on its line, and not past its end.
     prove dot(b, between(next, point)) == -dot(b, b)
   } else if cross(a, b) == 0 {
     longer_edge_wraps(from, last, next, point)
@@ -160,14 +147,7 @@ proof fn farthest_is_a_corner(rect: Rect, mass: ExactMass, way: Direction) {
     y: if way.y > 0 { rect.front } else { rect.back },
   }
 
-  prove way.x * far.x == max(way.x * rect.left, way.x * rect.right)
   prove way.y * far.y == max(way.y * rect.back, way.y * rect.front)
-  prove is_corner(far, rect) and reaches_past(rect, mass, way) == is_beyond(far, mass, way)
-  prove every point: Point {
-    if is_corner(point, rect) and is_beyond(point, mass, way) { is_beyond(far, mass, way) }
-  } by {
-    mul_monotonic(way.x * point.x + way.y * point.y, way.x * far.x + way.y * far.y, mass.grams)
-  }
 }
 
 spec fn outward(edge: Edge) -> Direction {
@@ -179,15 +159,6 @@ proof fn nothing_is_beyond(edge: Edge, mass: ExactMass, point: Point) {
   claim not is_beyond(point, mass, outward(edge))
 
   mul_nonnegative(cross(between(edge.from, edge.to), between(edge.to, point)), mass.grams)
-}
-
-proof fn edge_turns(edge: Edge, mass: ExactMass) {
-  require mass.grams > 0, not is_past(mass, edge)
-  claim turns(mass, edge.from, edge.to) and not turns(mass, edge.to, edge.from)
-
-  inside = cross(from_center(mass, edge.from), between(edge.from, edge.to))
-  prove inside > 0
-  prove cross(from_center(mass, edge.from), from_center(mass, edge.to)) == 2 * mass.grams * inside
 }
 
 proof fn keeps_turning(edges: [Edge], last: Int, mass: ExactMass, way: Direction) {
@@ -204,7 +175,6 @@ proof fn keeps_turning(edges: [Edge], last: Int, mass: ExactMass, way: Direction
   if last > 1 { keeps_turning(edges, last - 1, mass, way) }
   first = if last == 1 { edges[0].from } else { edges[0].to }
   edge = edges[last]
-  prove turns(mass, first, edge.from)
   turns_add_up(
     from_center(mass, first),
     from_center(mass, edge.from),
@@ -218,7 +188,6 @@ proof fn past_an_edge_topples(edge: Edge, corners: [Point], contacts: [Rect], ma
   claim topples(mass, contacts)
 
   way = outward(edge)
-  prove mass.grams > 0 and not way.is_zero()
   prove every corner in corners { not is_beyond(corner, mass, way) } by {
     nothing_is_beyond(edge, mass, corner)
   }
@@ -241,8 +210,6 @@ proof fn inside_is_surrounded(
 
   prove every edge in edges {
     turns(mass, edge.from, edge.to) and not turns(mass, edge.to, edge.from)
-  } by {
-    edge_turns(edge, mass)
   }
 
   if corners.first_where(each => is_beyond(each, mass, way)) is some(corner) {

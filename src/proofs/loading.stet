@@ -22,16 +22,6 @@ spec fn Loader.is_valid(self, stack: [Placement]) -> Bool {
     }
 }
 
-proof fn one_more_step(stack: [Placement], order: [Size], next: Size) {
-  require follows_rule(stack, order), is_next(stack, order, next)
-  claim follows_rule(stack, order + [next])
-
-  longer = order + [next]
-  prove every step, at in longer { is_next(stack, longer[..step], at) } by {
-    prove longer[..step] == order[..step]
-  }
-}
-
 proof fn starts_as_usual(stack: [Placement], order: [Size], count: Size) {
   require is_usual_order_steady(stack),
     follows_rule(stack, order),
@@ -40,12 +30,7 @@ proof fn starts_as_usual(stack: [Placement], order: [Size], count: Size) {
   claim count == stack.size or can_place(stack, order[..count], count)
   decreases count
 
-  if count > 0 {
-    starts_as_usual(stack, order, count - 1)
-    prove is_next(stack, order[..count - 1], order[count - 1])
-    prove order[count - 1] == count - 1
-  }
+  if count > 0 { starts_as_usual(stack, order, count - 1) }
 
-  prove order[..count] == usual_order(count)
   if count < stack.size { prove usual_order(count + 1) == usual_order(count) + [count] }
 }

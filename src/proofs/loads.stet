@@ -204,7 +204,6 @@ proof fn presses_less(
     if next < loaded.size and kept[next] == first {
       presses_less(support, first + 1, next + 1, stack, loaded, kept, full, partial)
       presses_less(:carton(next), first + 1, next + 1, stack, loaded, kept, full, partial)
-      only_later_cartons_press(next, 0, loaded, partial)
       only_later_cartons_press(first, 0, stack, full)
       same_areas(support, next, loaded[next], stack[first], kept)
       partway = pressure(partial, next, loaded[next]) * full.parts_per_gram.value()
@@ -212,11 +211,6 @@ proof fn presses_less(
         <= gross_load(full, first, stack[first]) * partial.parts_per_gram.value()
       if not stack[first].contacts.is_empty() {
         supported = contact_area(stack[first])
-        multiply_both_sides(
-          pressure(partial, next, loaded[next]) * supported,
-          gross_load(partial, next, loaded[next]),
-          full.parts_per_gram.value(),
-        )
         multiply_both_sides(
           pressure(full, first, stack[first]) * supported,
           gross_load(full, first, stack[first]),
@@ -227,7 +221,6 @@ proof fn presses_less(
       mul_monotonic(partway, at_end, area)
     } else {
       presses_less(support, first + 1, next, stack, loaded, kept, full, partial)
-      mul_nonnegative(at_end, area)
     }
   }
 }

@@ -64,13 +64,5 @@ pub proof fn tipped_by_adding(piles: Piles, stack: [Placement], loaded: [Size], 
   require at < stack.size, piles.holds(stack, loaded), is_steady(stack, loaded)
   claim every base: Size {
     tips(stack, loaded + [at], base) == piles.would_tip(stack, at, base)
-  } by {
-    prove not tips(stack, loaded, base)
-    prove pile_mass(stack, loaded + [at], base)
-      == if is_in_pile(stack, base, at) {
-        pile_mass(stack, loaded, base).plus(stack[at].carton)
-      } else {
-        pile_mass(stack, loaded, base)
-      }
   }
 }

@@ -40,7 +40,6 @@ pub proof fn is_arranged_as_a_part(partial: [Placement], stack: [Placement], dec
     position < stack.size and stack[position].carton == partial[at].carton
   }
 
-  prove picks_cartons(partial, stack, kept)
   prove every at, placed in partial {
     stack[kept[at]].contacts == renumbered(placed.contacts, kept)
   } by {
@@ -65,10 +64,6 @@ proof fn keeps_contacts(
     own.contacts.has(contact) == is_real(contact, own.carton, partial[..at], deck)
   }
 
-  prove every contact: Contact {
-    whole.contacts.has(contact) == is_real(contact, own.carton, stack[..kept[at]], deck)
-  }
-
   prove every contact in moved { whole.contacts.has(contact) }
   prove every contact in whole.contacts { moved.has(contact) } by {
     prove is_real(contact, own.carton, stack[..kept[at]], deck)
@@ -76,11 +71,8 @@ proof fn keeps_contacts(
       prove has_carton(partial, stack[below].carton)
       if partial.find_where(each => each.carton == stack[below].carton) is some(under) {
         prove kept[under] == below
-        prove under < at
         prove own.contacts.has(Contact { support: :carton(under), rect: contact.rect })
       }
-    } else {
-      prove own.contacts.has(contact)
     }
   }
 
