@@ -55,14 +55,43 @@ It's 2 for a bad command line, an invalid plan, or a failure to read or write.
   among its supports by contact area.
 - **Overhangs,** past the pallet or past a carton's supports, are listed but don't fail the stack.
 
-Balance is judged by each carton's own center, and not by what's piled on it. So a stack that leans
-further out at every layer can pass and still topple. So can one with a heavy carton on an overhang,
-even partway through the printed order. Look at the overhangs before you load.
+Those judge balance by each carton's own center, and not by what's piled on it. So a stack that leans
+further out at every layer can pass them and still topple. So can one with a heavy carton on an
+overhang, even partway through the printed order. **Use `--tipping` for real loads.**
+
+## Tipping
+    out/stackcheck --pallet 1200x800 --tipping examples/seesaw.csv
+
+A carton's **pile** is itself, and every carton that rests on something and only on cartons of that
+pile. So a bridge is in neither leg's pile, but is in that of a carton that alone holds both legs. A
+carton **tips** unless its pile's center of weight is strictly inside the hull of the carton's
+contacts. The report gains a Tipping section, where each carton that tips in the finished stack is
+listed, and fails it. Here a `~` marks a coordinate that's rounded to the nearest mm:
+
+    flat tips with its pile of 26 kg, centered at x ~566, y 200
+
+If the finished stack passes every check, the order is chosen a step at a time. Cartons are lowered
+from above, so one is ready once every carton beneath it is placed, touching or not. Each step places
+the first ready carton, in the usual order, that tips nothing. Tipping then says where the order
+matters:
+
+    drum waits for step 4, since at step 3 it would tip plank
+
+If every ready carton would tip something, the stack fails:
+
+    loading stops after step 2
+    left would tip plank
+    right would tip plank
+
+The option has two limits:
+- A carton that rests partly on a pile isn't counted in it, though it may really tip that pile or
+  hold it down.
+- Earlier steps aren't tried again, so where loading stops, some other order might work.
 
 ## What's proved
 Each proof is about the runs that finish. For every list of cartons:
-- The order has each carton once, and after everything that supports it. It goes by height, then
-  back to front, then left to right, whatever the order of the rows.
+- The order has each carton once, and after everything that supports it. The usual order goes by
+  height, then back to front, then left to right, whatever the order of the rows.
 - Cartons are refused for taking up the same space exactly when they do, and the two that are named
   are such a pair.
 - The contacts are just the areas where a bottom meets a top or the deck. An edge or a corner is none.
@@ -73,8 +102,19 @@ Each proof is about the runs that finish. For every list of cartons:
   fails the stack.
 - Each overhang is found once, with its exact distance past the pallet or past the outermost carton
   that supports it on that side, and no others are.
-- If a stack passes, take the cartons up to any step of its order, as a plan of their own with the
-  rows in any order. That plan is accepted, is arranged as just those steps, and passes too.
+- If a stack passes, take the cartons up to any step of the usual order, as a plan of their own with
+  the rows in any order. That plan is accepted, is arranged as just those steps, and passes too.
+
+Of the faults and the order that `--tipping` works out (how they're printed is only tested):
+- A supported carton is found to tip exactly when its pile weighs something and has its center on or
+  outside that hull. The pile's weight and center are exact.
+- The order has each carton once, and after every carton that supports it or is beneath it.
+- After any step, nothing tips among the cartons placed so far. As a plan of their own, they're
+  accepted, and none is unsupported or overloaded.
+- Each step places the first ready carton that tips nothing. Loading stops only if there's none, and
+  then each ready carton is given with the lowest that it would tip.
+- A stack that fails without the option fails with it. One that passes without it, and in which
+  nothing tips at any step of the usual order, passes in that order.
 
 Of what's read and printed:
 - When a row is accepted, the carton's name, position, size, weight and limit are what the cells
@@ -93,6 +133,9 @@ Of what's read and printed:
   column, and the fractions of `--contacts`. On drawn stacks, the whole report and the exit code are
   compared with a slow, separate model. Other tests read just what's printed: the loads on the
   pallet add up to the total, and the command passes each partial stack in the printed order.
+- **With `--tipping`,** which cartons are said to wait and why, the Tipping section's wording, order
+  and rounding, and that the table shows the chosen order. These are compared with the model too, on
+  drawn stacks of which many wait or stop. The command passes each partial stack in those orders.
 - **The rest of reading a plan:** splitting it into rows and cells, that each row with a carton is
   kept, and which plans are refused, with what message. Drawn plans are written in the ways that
   NOTES.md allows and read back, with and without mistakes. Others get stray quotes, such as ditto
@@ -104,3 +147,5 @@ largest size, and with totals too large for 64 bits.
 
 Time grows with the square of the number of cartons: 10,000 irregular ones take about half a second
 and 100 MB, or 3 seconds with `--contacts`, and 100,000 regular ones about half a minute.
+For 10,000 cartons in 25 layers, `--tipping` usually adds under a second, even if thousands wait.
+The slowest such stack that was tried, on a ring of 3,300 supports, took 2 to 3 seconds.

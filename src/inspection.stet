@@ -176,7 +176,7 @@ fn is_supported(placed: Placement) -> Bool {
   balance.is_balanced(placed.carton.footprint, placed.contacts.map(contact => contact.rect))
 }
 
-// If a plan passes, so does a plan of just the first `count` cartons in its loading order, whatever
+// If a plan passes, so does a plan of just the first `count` cartons in its usual order, whatever
 // the order of that plan's rows. So only the whole stack has to be inspected.
 pub proof fn every_partial_plan_passes(
   cartons: [Carton],

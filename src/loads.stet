@@ -11,7 +11,7 @@ part proofs/loads
 
 pub data Loads {
   parts_per_gram: Integer,
-  carried: List<Integer>,  // What's on top of each carton, in loading order.
+  carried: List<Integer>,  // What's on top of each carton, in the usual order.
   on_pallet: Integer,
   stranded: Integer,  // What ends at cartons that rest on nothing, including their own weight.
 }

@@ -1,15 +1,15 @@
-// Puts cartons in loading order, and finds what each one rests on.
+// Puts cartons in the usual order, and finds what each one rests on.
 import ./carton { Carton }
 import ./geometry { Rect }
 
 part proofs/stack
 
-// What a carton can rest on. Another carton is given by its position in the loading order.
+// What a carton can rest on. Another carton is given by its position in the usual order.
 pub type Support = pallet | carton(Size)
 
 pub data Contact { support: Support, rect: Rect }
 
-// One step of the loading order. A stack is a list of these, and a partial stack is a prefix.
+// One step of the usual order. A stack is a list of these, and a partial stack is a prefix.
 pub data Placement { carton: Carton, contacts: List<Contact> }
 
 // Two cartons would take up the same space, so there's no such stack.
@@ -56,7 +56,7 @@ pub spec fn Contact.is_listed_before(self, other: Contact) -> Bool {
   earlier < later
 }
 
-// Whether the cartons are in loading order, and each lists its contacts in that order too.
+// Whether the cartons are in the usual order, and each lists its contacts in that order too.
 pub spec fn is_arranged(stack: [Placement], deck: Rect) -> Bool {
   every at, placed in stack {
     has_its_contacts(placed, stack[..at], deck)
