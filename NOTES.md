@@ -1,7 +1,11 @@
 # Notes
 
 ## Open questions about the spec
-None.
+- **Is this the order that's wanted from `--from-back` when a carton reaches further back than one
+  beneath it?** The ticket asks for a plain sort by `y`, `z` and `x`. That would list a lid at `y` 0
+  before the box at `y` 20 that holds it up, against rules 1, 2 and 9. The rules are kept: the lid is
+  put off until the box is placed, and the box keeps its own turn. So on those stacks, and no others,
+  `y` goes back down somewhere in the table, and the loader may have to reach over a carton.
 
 ## Rules that must always hold
 1. A loader is told to place every carton once, and only after everything that supports it.
@@ -16,8 +20,10 @@ None.
 8. With `--tipping`, wherever the loader stops in a printed order, the stack so far passes every
    check, tipping included.
 9. The order has every carton after every carton that's beneath it, touching or not.
-10. `--tipping` never passes a stack that fails without it, and keeps the usual order if nothing
-    tips at any step of that order.
+10. `--tipping` never passes a stack that fails without it, and keeps the order that's given without
+    it if nothing tips at any step of that order.
+11. Without `--tipping`, `--from-back` never changes whether a stack passes, or any load.
+12. The order doesn't depend on the order of the plan's rows.
 
 ## Other rules
 - Heights have to match exactly. A gap of 1 mm gives no support, and cartons that overlap by 1 mm
@@ -27,18 +33,20 @@ None.
 - A carton that's unbalanced or overloaded still passes its weight to whatever it rests on.
 - The weight of a carton that rests on nothing, with all that it carries, is reported apart from the
   load on the pallet.
-- The usual order is by height, then back to front, then left to right, whatever the order of the
-  rows. With `--tipping`, only the Loading order table and the lines on cartons that wait leave it.
+- The usual order is by height, then back to front, then left to right. Only the Loading order table,
+  and the lines on cartons that wait or where loading stops, ever leave it.
+- The preferred order is the usual one, or with `--from-back` it's by `y`, then `z`, then `x`. Each
+  step places the first carton in it that's ready and, with `--tipping`, tips nothing.
 - An unsupported carton isn't also said to tip, but it counts in the piles of the cartons under it,
   and a carton on top of it may tip. A pile that weighs nothing doesn't tip.
 - A carton that tips in the finished stack is listed whatever else is wrong. An order is looked for
   only if the finished stack passes every check.
 - A pile's center is judged exactly. If a coordinate isn't whole, it's printed with a `~`, to the
   nearest mm, and a half goes to the greater number, so -0.5 is `~0`.
-- A carton is said to wait only if it was ready, and a carton that's later in the usual order was
+- A carton is said to wait only if it was ready, and a carton that's later in the preferred order was
   placed instead. Its line gives the first such step, and what it would have tipped then.
 - Where placing a carton would tip several, the lowest is named. If loading stops, that's judged at
-  the stop, and earlier waits aren't listed.
+  the stop, the ready cartons are listed in the preferred order, and earlier waits aren't listed.
 - An overhang past a carton's supports is measured from the outermost one on that side. A gap
   between supports isn't an overhang.
 - A plan is comma-separated UTF-8. Its columns may be in any order and case. Other columns, blank
