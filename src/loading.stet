@@ -2,6 +2,7 @@
 // stack, which is in the usual order.
 import ./geometry { Rect }
 import ./piles { Piles, Pivot, is_lowest_to_tip, is_steady, tipped_by_adding }
+import ./readiness { Progress, is_ready }
 import ./stack { Placement, is_arranged, is_built_upward, usual_order }
 
 part proofs/loading
@@ -14,14 +15,6 @@ pub type Loading =
   | complete(order: List<Size>, waits: Map<Size, Holdup>)
   // After these steps, every carton that's ready is held up.
   | stopped(order: List<Size>, holdups: List<Holdup>)
-
-// Whether a carton is still to be placed, and every carton beneath it has been. Those are all
-// earlier in the stack.
-pub spec fn is_ready(stack: [Placement], loaded: [Size], at: Size) -> Bool {
-  at < stack.size and not loaded.has(at) and every other in 0..at {
-    loaded.has(other) or not stack[other].carton.is_beneath(stack[at].carton)
-  }
-}
 
 pub spec fn can_place(stack: [Placement], loaded: [Size], at: Size) -> Bool {
   is_ready(stack, loaded, at) and is_steady(stack, loaded + [at])
@@ -58,17 +51,17 @@ pub fn choose_order(stack: [Placement]) -> Loading {
 
   var loader = Loader(stack)
   for step in 0..stack.size {
-    invariant loader.is_valid(stack) and loader.order.size == step
+    invariant loader.is_valid(stack) and loader.progress.order.size == step
 
     next = loader.choose_next(stack) else {
       holdups = loader.holdups(stack)
-      return :stopped(loader.order, holdups)
+      return :stopped(loader.progress.order, holdups)
     }
 
     loader.place(stack, next)
   }
 
-  :complete(loader.order, loader.waits)
+  :complete(loader.progress.order, loader.waits)
 }
 
 // What a loader relies on: each carton comes once, none has to go under or support one that's
@@ -114,36 +107,32 @@ pub proof fn steady_order_is_kept(stack: [Placement], loading: Loading) {
 }
 
 type Loader {
-  order: List<Size> = [],
+  progress: Progress,
   waits: Map<Size, Holdup> = Map(),
   piles: Piles,
-  is_placed: List<Bool>,
-  // For each carton, how many of the first cartons are known to be placed or not beneath it.
-  cleared: List<Size>,
   // For each carton, the edge that last held it up.
   pivots: List<Pivot?>,
 }
 
 fn Loader.new(stack: [Placement]) -> Loader {
   proved require is_built_upward(stack)
-  claim result.is_valid(stack) and result.order.is_empty()
+  claim result.is_valid(stack) and result.progress.order.is_empty()
 
-  Loader {
-    piles: Piles(stack),
-    is_placed: List.filled(stack.size, false),
-    cleared: List.filled(stack.size, 0),
-    pivots: List.filled(stack.size, none),
-  }
+  Loader { progress: Progress(stack), piles: Piles(stack), pivots: List.filled(stack.size, none) }
 }
 
 fn Loader.choose_next(edit self, stack: [Placement]) -> Size? {
   proved require @is_valid(stack)
-  claim @is_valid(stack) and @order == old @order
-  claim if result is some(at) { is_next(stack, @order, at) } else { is_stuck(stack, @order) }
+  claim @is_valid(stack) and @progress.order == old @progress.order
+  claim if result is some(at) {
+    is_next(stack, @progress.order, at)
+  } else {
+    is_stuck(stack, @progress.order)
+  }
 
   for at in 0..stack.size {
-    proof tipped_by_adding(@piles, stack, @order, at)
-    if not @is_ready(stack, at) { continue }
+    proof tipped_by_adding(@piles, stack, @progress.order, at)
+    if not @progress.is_ready(stack, at) { continue }
 
     // Thousands of cartons may wait for thousands of steps, and nearly always for the same reason.
     if @pivots[at] is some(last) and @piles.would_tip_over(stack, at, last) { continue }
@@ -157,28 +146,27 @@ fn Loader.choose_next(edit self, stack: [Placement]) -> Size? {
 }
 
 fn Loader.place(edit self, stack: [Placement], at: Size) {
-  proved require @is_valid(stack), can_place(stack, @order, at)
-  claim @is_valid(stack) and @order == old @order + [at]
+  proved require @is_valid(stack), can_place(stack, @progress.order, at)
+  claim @is_valid(stack) and @progress.order == old @progress.order + [at]
 
-  @order.push(at)
-  @is_placed[at] = true
+  @progress.place(at, proof_only(stack))
   @piles.add(stack, at)
 }
 
 // This doesn't use `pivots`, since by now a carton may tip a lower one as well.
 fn Loader.holdups(edit self, stack: [Placement]) -> List<Holdup> {
-  proved require @is_valid(stack), is_stuck(stack, @order)
-  claim @order == old @order and explains_stop(stack, @order, result)
+  proved require @is_valid(stack), is_stuck(stack, @progress.order)
+  claim @progress.order == old @progress.order and explains_stop(stack, @progress.order, result)
 
   var holdups = List<Holdup>()
   for at in 0..stack.size {
     invariant every other in 0..stack.size {
-      (other < at and is_ready(stack, @order, other))
+      (other < at and is_ready(stack, @progress.order, other))
         == any each in holdups { each.carton == other }
     }
 
-    proof tipped_by_adding(@piles, stack, @order, at)
-    if @is_ready(stack, at) and @piles.lowest_pivot(stack, at) is some(pivot) {
+    proof tipped_by_adding(@piles, stack, @progress.order, at)
+    if @progress.is_ready(stack, at) and @piles.lowest_pivot(stack, at) is some(pivot) {
       holdups.push(@holdup(at, pivot))
     }
   }
@@ -187,22 +175,5 @@ fn Loader.holdups(edit self, stack: [Placement]) -> List<Holdup> {
 }
 
 fn Loader.holdup(self, at: Size, pivot: Pivot) -> Holdup {
-  Holdup { carton: at, step: @order.size + 1, tipped: pivot.base }
-}
-
-fn Loader.is_ready(edit self, stack: [Placement], at: Size) -> Bool {
-  proved require at < stack.size, @is_valid(stack)
-  claim @is_valid(stack) and @order == old @order and @piles == old @piles
-  claim result == is_ready(stack, @order, at)
-
-  if @is_placed[at] { return false }
-  for other in @cleared[at]..at {
-    if not @is_placed[other] and stack[other].carton.is_beneath(stack[at].carton) {
-      @cleared[at] = other
-      return false
-    }
-  }
-
-  @cleared[at] = at
-  true
+  Holdup { carton: at, step: @progress.order.size + 1, tipped: pivot.base }
 }

@@ -6,17 +6,10 @@ spec fn is_stuck(stack: [Placement], loaded: [Size]) -> Bool {
 
 // Whether nothing tips so far, and all that the loader remembers is true.
 spec fn Loader.is_valid(self, stack: [Placement]) -> Bool {
-  @is_placed.size == stack.size
-    and @cleared.size == stack.size
+  @progress.is_valid(stack)
     and @pivots.size == stack.size
-    and @piles.holds(stack, @order)
-    and is_steady(stack, @order)
-    and (every at, is_placed in @is_placed { is_placed == @order.has(at) })
-    and (every at, count in @cleared {
-      count <= at and every other in 0..count {
-        @is_placed[other] or not stack[other].carton.is_beneath(stack[at].carton)
-      }
-    })
+    and @piles.holds(stack, @progress.order)
+    and is_steady(stack, @progress.order)
     and every at, last in @pivots {
       if last is some(pivot) { @piles.is_pivot_for(stack, at, pivot) }
     }
