@@ -4,6 +4,7 @@ import io
 import system
 import ./geometry { Rect, max_distance }
 import ./inspection { inspect, inspect_with_tipping }
+import ./order { Preference }
 import ./plan { InvalidPlan }
 import ./report
 import ./stack { Collision, arrange }
@@ -13,6 +14,7 @@ data Options {
   pallet: PalletSize,  // the deck's size in mm, such as 1200x800
   contacts: Bool,      // also list each contact rectangle, with its exact load
   tipping: Bool,       // also check that no pile tips, and load in an order that doesn't tip
+  from_back: Bool,     // load from back to front, but each carton after all those beneath it
   // a CSV file with name,x,y,z,length,width,height,weight,limit in mm and kg
   file: cli.FileOrDash?,
 }
@@ -69,8 +71,9 @@ fn run(options: Options) -> Bool {
   input = io.reader_or_stdin(if options.file is some(file) { file.path() } else { none })
   deck = Rect { left: 0, right: options.pallet.length, back: 0, front: options.pallet.width }
   stack = arrange(plan.read_cartons(input.read_all()), deck)
+  preference: Preference = if options.from_back { :from_back } else { :usual }
   found = if options.tipping { inspect_with_tipping(stack) } else { inspect(stack) }
-  io.write_stdout(report.describe(stack, deck, found))
+  io.write_stdout(report.describe(stack, deck, found, preference))
   if options.contacts {
     io.write_stdout("\n" + report.describe_contacts(stack, found.loads))
   }

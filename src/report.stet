@@ -5,6 +5,7 @@ import ./carton { Weight }
 import ./geometry { Rect }
 import ./inspection { Inspection, Tip, Tipping }
 import ./loads { Loads }
+import ./order { Preference, plain_order }
 import ./overhang { Overhang }
 import ./stack { Placement, Support }
 
@@ -40,7 +41,7 @@ pub spec fn states_verdict(report: [u8], stack: [Placement], passes: Bool) -> Bo
   if passes { passing_summary(stack).is_prefix_of(report) } else { "FAIL: ".is_prefix_of(report) }
 }
 
-pub fn describe(stack: [Placement], deck: Rect, found: Inspection) -> Text {
+pub fn describe(stack: [Placement], deck: Rect, found: Inspection, preference: Preference) -> Text {
   proved require found.keeps_weight_of(stack)
   claim states_verdict(result, stack, found.passes())
 
@@ -48,7 +49,7 @@ pub fn describe(stack: [Placement], deck: Rect, found: Inspection) -> Text {
   var sections: List<Text> = [
     summary(stack, found),
     if found.passes() {
-      loading_order(stack, found)
+      loading_order(stack, found, preference)
     } else {
       "Loading order: none, since the stack fails\n"
     },
@@ -118,11 +119,15 @@ fn summary(stack: [Placement], found: Inspection) -> Text {
   text
 }
 
-fn loading_order(stack: [Placement], found: Inspection) -> Text {
+fn loading_order(stack: [Placement], found: Inspection, preference: Preference) -> Text {
+  order = match found.tipping {
+    some(:sound(:complete(chosen, _))) => chosen
+    else => plain_order(stack, preference)
+  }
+
   loads = found.loads
   var rows: List<List<Text>> = [["step", "carton", "x", "y", "z", "carries", "limit", "rests on"]]
-  for step in 0..stack.size {
-    at = if found.tipping is some(:sound(:complete(order, _))) { order[step] } else { step }
+  for step, at in order {
     placed = stack[at]
     carton = placed.carton
     rows.push([

@@ -2,7 +2,7 @@
 import server/scenarios { CommandResult, run_command }
 import ./main
 
-fn expect_result(options: Str, input: Str, expected: CommandResult) {
+pub fn expect_result(options: Str, input: Str, expected: CommandResult) {
   scenarios.run(main.main, autostart: false, () => {
     expect run_command("--pallet 1200x800 {options}", input: input) == expected
   })
