@@ -140,3 +140,74 @@ test "a stack that fails gets no order, and its faults keep the usual one" with 
 
   expect_result("--from-back", input, CommandResult { exit_code: 1, stdout })
 }
+
+test "with --tipping, a carton waits only if a later one from the back is placed instead"
+    with scenarios {
+  input = """
+    name,x,y,z,length,width,height,weight,limit
+    soap,700,0,350,200,400,200,12,50
+    drum,100,0,350,200,400,200,10,50
+    post,400,0,0,400,400,300,30,200
+    plank,100,0,300,1000,400,50,2,200
+    water,0,400,0,600,400,300,18,90
+    """
+  stdout = """
+    PASS: 5 cartons
+    Total weight: 72 kg
+    Load on the pallet: 72 kg
+
+    Loading order (mm, kg):
+      step  carton    x    y    z  carries  limit  rests on
+         1  post    400    0    0       24    200  the pallet
+         2  plank   100    0  300       22    200  post
+         3  soap    700    0  350        0     50  plank
+         4  drum    100    0  350        0     50  plank
+         5  water     0  400    0        0     90  the pallet
+
+    Overhangs:
+      plank overhangs its support by 300 mm at the left, 300 mm at the right
+
+    Overloaded: none
+
+    Unsupported: none
+
+    Tipping:
+      drum waits for step 4, since at step 3 it would tip plank
+
+    """
+
+  expect_result("--from-back --tipping", input, CommandResult { stdout })
+}
+
+test "where loading stops, the cartons are listed from the back" with scenarios {
+  input = """
+    name,x,y,z,length,width,height,weight,limit
+    post,400,0,0,400,400,300,30,200
+    plank,0,0,300,1200,400,50,2,200
+    pad,0,0,350,200,400,20,0.2,50
+    left,0,0,370,200,400,200,20,50
+    right,1000,100,350,200,200,200,20,50
+    """
+  stdout = """
+    FAIL: 5 cartons
+    Total weight: 72.2 kg
+    Load on the pallet: 72.2 kg
+
+    Loading order: none, since the stack fails
+
+    Overhangs:
+      plank overhangs its support by 400 mm at the left, 400 mm at the right
+
+    Overloaded: none
+
+    Unsupported: none
+
+    Tipping:
+      loading stops after step 3
+      left would tip plank
+      right would tip plank
+
+    """
+
+  expect_result("--from-back --tipping", input, CommandResult { exit_code: 1, stdout })
+}

@@ -8,6 +8,7 @@ import ./loading {
 }
 import ./loads { Loads, is_shared_by_area, partial_loads_are_lighter, share_weight }
 import ./mass { Mass }
+import ./order { Preference }
 import ./piles { Piles, pile_mass, tips }
 import ./stack {
   Placement, arrange, has_all_supports, has_carton, is_arranged_as_a_part, is_built_upward,
@@ -107,7 +108,7 @@ spec fn are_tips_of(stack: [Placement], listed: [Tip]) -> Bool {
     }
 }
 
-pub fn inspect_with_tipping(stack: [Placement]) -> Inspection {
+pub fn inspect_with_tipping(stack: [Placement], preference: Preference) -> Inspection {
   proved require is_built_upward(stack)
   claim result.keeps_weight_of(stack)
   claim Inspection { ..result, tipping: none } == inspect(stack)
@@ -136,7 +137,7 @@ pub fn inspect_with_tipping(stack: [Placement]) -> Inspection {
     return Inspection { ..found, tipping: :unsound(tipped) }
   }
 
-  loading = choose_order(stack)
+  loading = choose_order(stack, preference)
   proof {
     if is_usual_order_steady(stack) { steady_order_is_kept(stack, loading) }
   }
@@ -218,10 +219,11 @@ pub proof fn tipping_order_is_safe(
   cartons: [Carton],
   deck: Rect,
   stack: [Placement],
+  preference: Preference,
   order: [Size],
 ) {
   require arrange(cartons, deck) returns whole and whole == stack
-  require inspect_with_tipping(stack).tipping is some(:sound(:complete(chosen, _)))
+  require inspect_with_tipping(stack, preference).tipping is some(:sound(:complete(chosen, _)))
     and chosen == order
   claim is_safe(stack, order)
 

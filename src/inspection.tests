@@ -32,7 +32,10 @@ test "an unbalanced carton still loads what it touches" {
   expect found.unsupported == [1] and found.overloaded == [0]
 }
 
-test "a seesaw loads in the same way at the largest size and weight" (seed: u64) {
+test "a seesaw loads in the same way at the largest size and weight" (
+  seed: u64,
+  preference: Preference,
+) {
   cartons = random_seesaw(seed)
   giants = cartons.map(carton => Carton {
     ..carton,
@@ -40,5 +43,6 @@ test "a seesaw loads in the same way at the largest size and weight" (seed: u64)
     weight: Kilograms.units(carton.weight.units * (Int.max_value() / 19)),
   })
 
-  expect choose_order(arrange(giants, stretched(deck))) == choose_order(arrange(cartons, deck))
+  expect choose_order(arrange(giants, stretched(deck)), preference)
+    == choose_order(arrange(cartons, deck), preference)
 }

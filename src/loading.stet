@@ -1,6 +1,7 @@
 // Chooses an order in which nothing tips at any step. Cartons are given by their positions in the
 // stack, which is in the usual order.
 import ./geometry { Rect }
+import ./order { Preference }
 import ./piles { Piles, Pivot, is_lowest_to_tip, is_steady, tipped_by_adding }
 import ./readiness { Progress, is_ready }
 import ./stack { Placement, is_arranged, is_built_upward, usual_order }
@@ -44,17 +45,19 @@ pub spec fn Loading.is_right_for(self, stack: [Placement]) -> Bool {
   }
 }
 
-// Each step places the first carton that's ready and tips nothing. No step is ever taken back.
-pub fn choose_order(stack: [Placement]) -> Loading {
+// Each step places the most preferred carton that's ready and tips nothing. No step is ever taken
+// back.
+pub fn choose_order(stack: [Placement], preference: Preference) -> Loading {
   proved require is_built_upward(stack)
   claim result.is_right_for(stack)
 
+  ranked = preference.rank(stack)
   var loader = Loader(stack)
   for step in 0..stack.size {
     invariant loader.is_valid(stack) and loader.progress.order.size == step
 
-    next = loader.choose_next(stack) else {
-      holdups = loader.holdups(stack)
+    next = loader.choose_next(stack, ranked) else {
+      holdups = loader.holdups(stack, ranked)
       return :stopped(loader.progress.order, holdups)
     }
 
@@ -121,7 +124,7 @@ fn Loader.new(stack: [Placement]) -> Loader {
   Loader { progress: Progress(stack), piles: Piles(stack), pivots: List.filled(stack.size, none) }
 }
 
-fn Loader.choose_next(edit self, stack: [Placement]) -> Size? {
+fn Loader.choose_next(edit self, stack: [Placement], ranked: [Size]) -> Size? {
   proved require @is_valid(stack)
   claim @is_valid(stack) and @progress.order == old @progress.order
   claim if result is some(at) {
@@ -130,7 +133,7 @@ fn Loader.choose_next(edit self, stack: [Placement]) -> Size? {
     is_stuck(stack, @progress.order)
   }
 
-  for at in 0..stack.size {
+  for at in ranked {
     proof tipped_by_adding(@piles, stack, @progress.order, at)
     if not @progress.is_ready(stack, at) { continue }
 
@@ -154,14 +157,14 @@ fn Loader.place(edit self, stack: [Placement], at: Size) {
 }
 
 // This doesn't use `pivots`, since by now a carton may tip a lower one as well.
-fn Loader.holdups(edit self, stack: [Placement]) -> List<Holdup> {
+fn Loader.holdups(edit self, stack: [Placement], ranked: [Size]) -> List<Holdup> {
   proved require @is_valid(stack), is_stuck(stack, @progress.order)
   claim @progress.order == old @progress.order and explains_stop(stack, @progress.order, result)
 
   var holdups = List<Holdup>()
-  for at in 0..stack.size {
+  for count, at in ranked {
     invariant every other in 0..stack.size {
-      (other < at and is_ready(stack, @progress.order, other))
+      (ranked[..count].has(other) and is_ready(stack, @progress.order, other))
         == any each in holdups { each.carton == other }
     }
 

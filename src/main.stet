@@ -50,7 +50,8 @@ fn run(options: Options) -> Bool {
             == Rect { left: 0, right: options.pallet.length, back: 0, front: options.pallet.width }
           and result
             == if options.tipping {
-              inspect_with_tipping(stack).passes()
+              inspect_with_tipping(stack, if options.from_back { :from_back } else { :usual })
+                .passes()
             } else {
               inspect(stack).passes()
             }
@@ -72,7 +73,7 @@ fn run(options: Options) -> Bool {
   deck = Rect { left: 0, right: options.pallet.length, back: 0, front: options.pallet.width }
   stack = arrange(plan.read_cartons(input.read_all()), deck)
   preference: Preference = if options.from_back { :from_back } else { :usual }
-  found = if options.tipping { inspect_with_tipping(stack) } else { inspect(stack) }
+  found = if options.tipping { inspect_with_tipping(stack, preference) } else { inspect(stack) }
   io.write_stdout(report.describe(stack, deck, found, preference))
   if options.contacts {
     io.write_stdout("\n" + report.describe_contacts(stack, found.loads))
