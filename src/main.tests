@@ -124,6 +124,7 @@ test "a load just over its limit is never printed as equal to it" with scenarios
 test "a plan with no cartons passes" with scenarios {
   with_tool(() => {
     expect check_rows([]).stdout.starts_with("PASS: 0 cartons\nTotal weight: 0 kg\n")
+    expect check_rows([], "--from-back") == check_rows([])
     expect check_rows([], "--tipping")
       == CommandResult { stdout: check_rows([]).stdout + "\nTipping: none\n" }
   })
@@ -216,6 +217,10 @@ fn check_drawn(cartons: [Carton], options: Str) -> CommandResult {
   )
 }
 
+fn direction(from_back: Bool) -> Str {
+  if from_back { "--from-back" } else { "" }
+}
+
 // A table's columns are two or more spaces apart.
 fn cells(line: Str) -> List<Text> {
   line.split_text("  ").map(cell => "{cell.trim()}").filter(cell => not cell.is_empty())
@@ -225,12 +230,13 @@ test "the whole report and the exit code match the model" (
   seed: u64,
   only_sound: Bool,
   contacts: Bool,
+  from_back: Bool,
 ) with scenarios {
   cartons = drawn_stack(seed, only_sound)
-  expected = model_report.lines(cartons)
+  expected = model_report.lines(cartons, from_back)
     + if contacts { model_report.contact_lines(cartons) } else { [] }
   with_tool(() => {
-    ended = check_drawn(cartons, if contacts { "--contacts" } else { "" })
+    ended = check_drawn(cartons, direction(from_back) + if contacts { " --contacts" } else { "" })
     expect ended.stdout.lines().map(line => cells(line).join(" | ")) == expected
     expect ended.exit_code == if model.is_sound(cartons) { 0 } else { 1 }
     expect ended.stderr == ""
@@ -238,9 +244,10 @@ test "the whole report and the exit code match the model" (
 }
 
 // Returns the report.
-fn expect_model_with_tipping(cartons: [Carton]) -> Text {
-  expected = model_report.lines_with_tipping(cartons) + model_report.contact_lines(cartons)
-  ended = check_drawn(cartons, "--tipping --contacts")
+fn expect_model_with_tipping(cartons: [Carton], from_back: Bool) -> Text {
+  expected =
+    model_report.lines_with_tipping(cartons, from_back) + model_report.contact_lines(cartons)
+  ended = check_drawn(cartons, "--tipping --contacts {direction(from_back)}")
   expect ended.stdout.lines().map(line => cells(line).join(" | ")) == expected
   expect ended.exit_code == if expected[0].starts_with("PASS") { 0 } else { 1 }
   expect ended.stderr == ""
@@ -250,14 +257,19 @@ fn expect_model_with_tipping(cartons: [Carton]) -> Text {
 test "with --tipping, the whole report and the exit code match the model" (
   seed: u64,
   only_sound: Bool,
+  from_back: Bool,
 ) with scenarios {
-  with_tool(() => { _ = expect_model_with_tipping(drawn_stack(seed, only_sound)) })
+  with_tool(() => {
+    _ = expect_model_with_tipping(drawn_stack(seed, only_sound), from_back)
+  })
 }
 
 test "seesaws match the model, and many of them wait or stop" with scenarios {
   set_time_limit(120s)
+  from_back = each(false, true)
   with_tool(() => {
-    reports = List.filled_by(300, seed => expect_model_with_tipping(random_seesaw(u64(seed))))
+    reports =
+      List.filled_by(300, seed => expect_model_with_tipping(random_seesaw(u64(seed)), from_back))
     expect reports.count(report => report.contains(" waits for step ")) >= 100
     expect reports.count(report => report.contains("loading stops")) >= 20
   })
@@ -265,30 +277,59 @@ test "seesaws match the model, and many of them wait or stop" with scenarios {
 
 test "with --tipping, a loader can stop at any step, and never has to reach under a carton" (
   seed: u64,
+  from_back: Bool,
 ) with scenarios {
   cartons = random_seesaw(seed)
   with_tool(() => {
-    report = check_drawn(cartons, "--tipping").stdout
+    report = check_drawn(cartons, "--tipping {direction(from_back)}").stdout
     if report.contains("loading stops") { return }
     order = printed_order(report, cartons)
     expect order.size == cartons.size and cartons.all(carton => order.has(carton))
     for step, carton in order {
       expect not order[..step].any(earlier => is_beneath(carton, earlier))
       expect passes_every_check(order[..step + 1])
-      expect check_drawn(order[..step + 1], "--tipping").exit_code == 0
+      expect check_drawn(order[..step + 1], "--tipping {direction(from_back)}").exit_code == 0
     }
   })
 }
 
-test "--tipping only adds an empty section if nothing tips in the usual order" (seed: u64)
-    with scenarios {
+test "--tipping only adds an empty section if nothing tips in the usual order" (
+  seed: u64,
+  from_back: Bool,
+) with scenarios {
   cartons = random_seesaw(seed)
   with_tool(() => {
-    usual = check_drawn(cartons, "").stdout
+    usual = check_drawn(cartons, direction(from_back)).stdout
     order = printed_order(usual, cartons)
     is_steady = List.filled_by(order.size, step => passes_every_check(order[..step + 1]))
-    expect (check_drawn(cartons, "--tipping").stdout == usual + "\nTipping: none\n")
+    expect (check_drawn(cartons, "--tipping {direction(from_back)}").stdout
+        == usual + "\nTipping: none\n")
       == not is_steady.has(false)
+  })
+}
+
+fn reaches_under(order: [Carton]) -> Bool {
+  for step, carton in order {
+    if order[..step].any(earlier => is_beneath(carton, earlier)) { return true }
+  }
+
+  false
+}
+
+test "--from-back is a plain sort, except where a loader would have to reach under a carton"
+    with scenarios {
+  set_time_limit(120s)
+  with_tool(() => {
+    var clashes = 0
+    for seed in 0..300 {
+      cartons = drawn_stack(u64(seed), true)
+      sorted = model_report.preferred(cartons, true)
+      order = printed_order(check_drawn(cartons, "--from-back").stdout, cartons)
+      expect not reaches_under(order)
+      if reaches_under(sorted) { clashes += 1 } else { expect order == sorted }
+    }
+
+    expect 30 <= clashes <= 270
   })
 }
 
@@ -361,10 +402,11 @@ test "the printed loads on the pallet add up to the printed total" (seed: u64, o
   })
 }
 
-test "a loader who follows the printed order can stop at any step" (seed: u64) with scenarios {
+test "a loader who follows the printed order can stop at any step" (seed: u64, from_back: Bool)
+    with scenarios {
   cartons = drawn_stack(seed, true)
   with_tool(() => {
-    report = check_drawn(cartons, "--contacts").stdout
+    report = check_drawn(cartons, "--contacts {direction(from_back)}").stdout
     var loaded = List<Carton>()
     for row in table_rows(report, "Loading order") {
       [_, name, _, _, _, carries, limit, rests_on] = row else panic("a step has eight cells")
@@ -380,5 +422,32 @@ test "a loader who follows the printed order can stop at any step" (seed: u64) w
 
     expect loaded.sorted_by(carton => carton.name[..])
       == cartons.sorted_by(carton => carton.name[..])
+  })
+}
+
+// Returns a report's lines with the steps unnumbered and sorted, so that their order doesn't show.
+fn without_order(report: Str) -> List<Text> {
+  (before, some(rest)) = report.cut_text("Loading order (mm, kg):\n") else return [report]
+  steps = table_rows(report, "Loading order").map(row => row[1..].join(" | ")).sorted()
+  steps + [before, rest.cut_text("\n\n").1 else panic("other sections follow")]
+}
+
+test "--from-back changes nothing but the order of the table's rows" (seed: u64, only_sound: Bool)
+    with scenarios {
+  cartons = drawn_stack(seed, only_sound)
+  with_tool(() => {
+    usual = check_drawn(cartons, "--contacts")
+    from_back = check_drawn(cartons, "--contacts --from-back")
+    expect from_back.exit_code == usual.exit_code
+    expect without_order(from_back.stdout) == without_order(usual.stdout)
+  })
+}
+
+test "with --from-back, the order of a plan's rows doesn't matter" (seed: u64, tipping: Bool)
+    with scenarios {
+  cartons = random_seesaw(seed)
+  options = if tipping { "--from-back --tipping" } else { "--from-back" }
+  with_tool(() => {
+    expect check_drawn(cartons, options) == check_drawn(cartons.reversed(), options)
   })
 }

@@ -7,21 +7,21 @@ import ./model {
   Grams, carried_by, deck, held_squares, is_crushed, is_sound, squares_on, stands, supports_of,
   whole,
 }
-import ./model_tipping { load, passes_every_check, pile_of, tips, weighted }
+import ./model_tipping { is_beneath, load, passes_every_check, pile_of, tips, weighted }
 
-pub fn lines(cartons: [Carton]) -> List<Text> {
+pub fn lines(cartons: [Carton], from_back: Bool) -> List<Text> {
   all = in_order(cartons)
-  report(all, if is_sound(all) { all } else { none })
+  report(all, if is_sound(all) { buildable(preferred(all, from_back)) } else { none })
 }
 
-pub fn lines_with_tipping(cartons: [Carton]) -> List<Text> {
+pub fn lines_with_tipping(cartons: [Carton], from_back: Bool) -> List<Text> {
   all = in_order(cartons)
   if not passes_every_check(all) {
     faults = all.filter(carton => tips(carton, all)).map(carton => tip_line(carton, all))
     return report(all, none) + section("Tipping", faults)
   }
 
-  attempt = load(all)
+  attempt = load(preferred(all, from_back))
   report(all, if attempt.order.size == all.size { attempt.order } else { none })
     + section("Tipping", attempt.lines)
 }
@@ -58,6 +58,19 @@ pub fn contact_lines(cartons: [Carton]) -> List<Text> {
 // The model's stacks are small enough for one number to rank a corner.
 fn in_order(cartons: [Carton]) -> List<Carton> {
   cartons.sorted_by(each => 10_000 * each.bottom + 100 * each.footprint.back + each.footprint.left)
+}
+
+pub fn preferred(cartons: [Carton], from_back: Bool) -> List<Carton> {
+  if not from_back { return in_order(cartons) }
+  cartons.sorted_by(each => 10_000 * each.footprint.back + 100 * each.bottom + each.footprint.left)
+}
+
+// Keeps taking the first carton that has none of the rest beneath it.
+fn buildable(cartons: [Carton]) -> List<Carton> {
+  next =
+    cartons.first_where(each => not cartons.any(other => is_beneath(other, each))) else return []
+  rest = buildable(cartons.filter(each => each != next))
+  [next] + rest
 }
 
 // Returns the name of each thing that a carton rests on, and the squares where it does.

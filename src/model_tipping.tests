@@ -58,7 +58,7 @@ pub fn is_beneath(lower: Carton, upper: Carton) -> Bool {
 // `lines` is the Tipping section. If loading stopped, `order` lacks some cartons.
 pub data Attempt { order: List<Carton>, lines: List<Text> }
 
-// `all` is in the usual order, and passes every check.
+// `all` is in the preferred order, and passes every check.
 pub fn load(all: [Carton]) -> Attempt {
   var order = List<Carton>(), reasons = Map<Text, Text>()
   while order.size < all.size {
