@@ -3,12 +3,12 @@ import ./balance
 import ./carton { Carton }
 import ./geometry { Rect }
 import ./loading {
-  Loading, choose_order, complete_order_is_safe, is_safe, is_usual_order_steady,
-  steady_order_is_kept,
+  Loading, choose_order, complete_order_is_safe, finished_stack_is_steady, is_always_steady,
+  is_safe, steady_order_is_kept,
 }
 import ./loads { Loads, is_shared_by_area, partial_loads_are_lighter, share_weight }
 import ./mass { Mass }
-import ./order { Preference }
+import ./order { Preference, is_buildable, is_plain_order, plain_order, ready_steps_are_buildable }
 import ./piles { Piles, pile_mass, tips }
 import ./stack {
   Placement, arrange, has_all_supports, has_carton, is_arranged_as_a_part, is_built_upward,
@@ -116,7 +116,7 @@ pub fn inspect_with_tipping(stack: [Placement], preference: Preference) -> Inspe
     some(:unsound(listed)) =>
       are_tips_of(stack, listed) and not (listed.is_empty() and inspect(stack).passes())
     some(:sound(loading)) =>
-      are_tips_of(stack, []) and inspect(stack).passes() and loading.is_right_for(stack)
+      are_tips_of(stack, []) and inspect(stack).passes() and loading.is_right_for(stack, preference)
     none => false
   }
 
@@ -124,22 +124,37 @@ pub fn inspect_with_tipping(stack: [Placement], preference: Preference) -> Inspe
   claim result.passes()
     == (inspect(stack).passes() and result.tipping is some(:sound(:complete(_, _))))
 
-  // If nothing tips at any step of the usual order, a stack still passes, in that order.
-  claim if inspect(stack).passes() and is_usual_order_steady(stack) {
-    result.passes()
-      and result.tipping is some(:sound(:complete(order, _)))
-      and order == usual_order(stack.size)
+  // If nothing tips at any step of the order that's given without this check, a stack still passes,
+  // in that order.
+  claim every plain: [Size] {
+    if inspect(stack).passes()
+        and is_plain_order(stack, preference, plain)
+        and is_always_steady(stack, plain) {
+      result.passes() and result.tipping is some(:sound(:complete(order, _))) and order == plain
+    }
   }
 
   found = inspect(stack)
   tipped = finished_tips(stack)
+  prove every plain: [Size] {
+    if is_plain_order(stack, preference, plain) and is_always_steady(stack, plain) {
+      tipped.is_empty()
+    }
+  } by {
+    finished_stack_is_steady(stack, preference, plain)
+  }
+
   if not found.passes() or not tipped.is_empty() {
     return Inspection { ..found, tipping: :unsound(tipped) }
   }
 
   loading = choose_order(stack, preference)
-  proof {
-    if is_usual_order_steady(stack) { steady_order_is_kept(stack, loading) }
+  prove every plain: [Size] {
+    if is_plain_order(stack, preference, plain) and is_always_steady(stack, plain) {
+      loading is :complete(order, _) and order == plain
+    }
+  } by {
+    steady_order_is_kept(stack, preference, plain, loading)
   }
 
   Inspection { ..found, tipping: :sound(loading) }
@@ -215,6 +230,18 @@ pub proof fn every_partial_stack_passes(
   every_part_passes(stack, stack[..count], kept, full, partial)
 }
 
+pub proof fn plain_order_is_buildable(
+  cartons: [Carton],
+  deck: Rect,
+  stack: [Placement],
+  preference: Preference,
+) {
+  require arrange(cartons, deck) returns whole and whole == stack
+  claim if plain_order(stack, preference) returns order { is_buildable(stack, order) }
+
+  if plain_order(stack, preference) returns order { ready_steps_are_buildable(stack, deck, order) }
+}
+
 pub proof fn tipping_order_is_safe(
   cartons: [Carton],
   deck: Rect,
@@ -227,12 +254,12 @@ pub proof fn tipping_order_is_safe(
     and chosen == order
   claim is_safe(stack, order)
 
-  complete_order_is_safe(stack, deck, order)
+  complete_order_is_safe(stack, deck, preference, order)
 }
 
-// Take the cartons up to any step of a safe order, as a plan of their own. It's accepted, and
+// Take the cartons up to any step of a buildable order, as a plan of their own. It's accepted, and
 // none of them is unsupported or overloaded.
-pub proof fn every_step_of_a_safe_order_passes(
+pub proof fn every_step_of_a_buildable_order_passes(
   cartons: [Carton],
   deck: Rect,
   stack: [Placement],
@@ -241,7 +268,7 @@ pub proof fn every_step_of_a_safe_order_passes(
   loaded: [Carton],
 ) {
   require arrange(cartons, deck) returns whole and whole == stack
-  require inspect(stack).passes(), is_safe(stack, order)
+  require inspect(stack).passes(), is_buildable(stack, order)
   require 0 <= count <= order.size
   require is_permutation(loaded, order[..count].map(at => stack[at].carton))
   claim arrange(loaded, deck) returns partial
@@ -257,7 +284,7 @@ pub proof fn every_step_of_a_safe_order_passes(
       and inspect(stack) returns full
       and inspect(partial) returns found {
     prove every carton: Carton { has_carton(partial, carton) == steps.has(carton) }
-    safe_steps_have_supports(stack, order, count, partial)
+    buildable_steps_have_supports(stack, order, count, partial)
     is_arranged_as_a_part(partial, stack, deck)
     every_part_passes(stack, partial, positions_in(stack, partial), full, found)
   }

@@ -1,8 +1,10 @@
 // Chooses an order in which nothing tips at any step. Cartons are given by their positions in the
 // stack, which is in the usual order.
 import ./geometry { Rect }
-import ./order { Preference }
-import ./piles { Piles, Pivot, is_lowest_to_tip, is_steady, tipped_by_adding }
+import ./order {
+  Preference, has_each_once, is_buildable, is_plain_order, ready_steps_are_buildable,
+}
+import ./piles { Piles, Pivot, is_lowest_to_tip, is_steady, order_is_ignored, tipped_by_adding }
 import ./readiness { Progress, is_ready }
 import ./stack { Placement, is_arranged, is_built_upward, usual_order }
 
@@ -21,12 +23,14 @@ pub spec fn can_place(stack: [Placement], loaded: [Size], at: Size) -> Bool {
   is_ready(stack, loaded, at) and is_steady(stack, loaded + [at])
 }
 
-pub spec fn is_next(stack: [Placement], loaded: [Size], at: Size) -> Bool {
-  can_place(stack, loaded, at) and every other in 0..at { not can_place(stack, loaded, other) }
+pub spec fn is_next(stack: [Placement], preference: Preference, loaded: [Size], at: Size) -> Bool {
+  can_place(stack, loaded, at) and every other: Size {
+    not (preference.prefers(stack, other, at) and can_place(stack, loaded, other))
+  }
 }
 
-pub spec fn follows_rule(stack: [Placement], order: [Size]) -> Bool {
-  every step, at in order { is_next(stack, order[..step], at) }
+pub spec fn follows_rule(stack: [Placement], preference: Preference, order: [Size]) -> Bool {
+  every step, at in order { is_next(stack, preference, order[..step], at) }
 }
 
 // Whether these are just the cartons that are ready, each with the lowest that it would tip.
@@ -36,10 +40,10 @@ pub spec fn explains_stop(stack: [Placement], order: [Size], holdups: [Holdup]) 
   }) and every each in holdups { is_lowest_to_tip(stack, order + [each.carton], each.tipped) }
 }
 
-pub spec fn Loading.is_right_for(self, stack: [Placement]) -> Bool {
+pub spec fn Loading.is_right_for(self, stack: [Placement], preference: Preference) -> Bool {
   match self {
-    :complete(order, _) => follows_rule(stack, order) and order.size == stack.size
-    :stopped(order, holdups) => follows_rule(stack, order)
+    :complete(order, _) => follows_rule(stack, preference, order) and order.size == stack.size
+    :stopped(order, holdups) => follows_rule(stack, preference, order)
       and order.size < stack.size
       and explains_stop(stack, order, holdups)
   }
@@ -49,14 +53,14 @@ pub spec fn Loading.is_right_for(self, stack: [Placement]) -> Bool {
 // back.
 pub fn choose_order(stack: [Placement], preference: Preference) -> Loading {
   proved require is_built_upward(stack)
-  claim result.is_right_for(stack)
+  claim result.is_right_for(stack, preference)
 
   ranked = preference.rank(stack)
   var loader = Loader(stack)
   for step in 0..stack.size {
     invariant loader.is_valid(stack) and loader.progress.order.size == step
 
-    next = loader.choose_next(stack, ranked) else {
+    next = loader.choose_next(stack, ranked, proof_only(preference)) else {
       holdups = loader.holdups(stack, ranked)
       return :stopped(loader.progress.order, holdups)
     }
@@ -67,46 +71,43 @@ pub fn choose_order(stack: [Placement], preference: Preference) -> Loading {
   :complete(loader.progress.order, loader.waits)
 }
 
-// What a loader relies on: each carton comes once, none has to go under or support one that's
-// already there, and nothing tips wherever the loader stops.
+// What a loader relies on: the order can be built, and nothing tips wherever the loader stops.
 pub spec fn is_safe(stack: [Placement], order: [Size]) -> Bool {
-  order.size == stack.size
-    and order.all_distinct(at => at)
-    and (every at in order { at < stack.size })
-    and (every at in 0..stack.size { order.has(at) })
-    and (every i, one in order {
-      every j, other in order {
-        j < i
-          or (not stack[other].carton.is_beneath(stack[one].carton)
-            and stack[one].carton.contact_with(stack[other].carton) is none)
-      }
-    })
-    and every count in 0..=order.size { is_steady(stack, order[..count]) }
+  is_buildable(stack, order) and is_always_steady(stack, order)
 }
 
-pub proof fn complete_order_is_safe(stack: [Placement], deck: Rect, order: [Size]) {
-  require is_arranged(stack, deck), follows_rule(stack, order), order.size == stack.size
+pub spec fn is_always_steady(stack: [Placement], order: [Size]) -> Bool {
+  every count in 0..=order.size { is_steady(stack, order[..count]) }
+}
+
+pub proof fn complete_order_is_safe(
+  stack: [Placement],
+  deck: Rect,
+  preference: Preference,
+  order: [Size],
+) {
+  require is_arranged(stack, deck), follows_rule(stack, preference, order), order.size == stack.size
   claim is_safe(stack, order)
 
-  prove every i, one in order { is_ready(stack, order[..i], one) }
-
-  pigeonhole_in_range(order, at => at, 0, stack.size)
+  ready_steps_are_buildable(stack, deck, order)
 }
 
-pub spec fn is_usual_order_steady(stack: [Placement]) -> Bool {
-  every count: Size { count > stack.size or is_steady(stack, usual_order(count)) }
-}
-
-pub proof fn steady_order_is_kept(stack: [Placement], loading: Loading) {
-  require is_usual_order_steady(stack), loading.is_right_for(stack)
-  claim loading is :complete(order, _) and order == usual_order(stack.size)
+pub proof fn steady_order_is_kept(
+  stack: [Placement],
+  preference: Preference,
+  plain: [Size],
+  loading: Loading,
+) {
+  require is_plain_order(stack, preference, plain), is_always_steady(stack, plain)
+  require loading.is_right_for(stack, preference)
+  claim loading is :complete(order, _) and order == plain
 
   steps = match loading {
     :complete(order, _) => order
     :stopped(order, _) => order
   }
 
-  starts_as_usual(stack, steps, steps.size)
+  starts_as_plain(stack, preference, plain, steps, steps.size)
 }
 
 type Loader {
@@ -124,16 +125,23 @@ fn Loader.new(stack: [Placement]) -> Loader {
   Loader { progress: Progress(stack), piles: Piles(stack), pivots: List.filled(stack.size, none) }
 }
 
-fn Loader.choose_next(edit self, stack: [Placement], ranked: [Size]) -> Size? {
-  proved require @is_valid(stack)
+fn Loader.choose_next(
+  edit self,
+  stack: [Placement],
+  ranked: [Size],
+  preference: ProofOnly<Preference>,
+) -> Size? {
+  proved require @is_valid(stack), preference.is_ranking(stack, ranked)
   claim @is_valid(stack) and @progress.order == old @progress.order
   claim if result is some(at) {
-    is_next(stack, @progress.order, at)
+    is_next(stack, preference, @progress.order, at)
   } else {
     is_stuck(stack, @progress.order)
   }
 
-  for at in ranked {
+  for count, at in ranked {
+    invariant every i in 0..count { not can_place(stack, @progress.order, ranked[i]) }
+
     proof tipped_by_adding(@piles, stack, @progress.order, at)
     if not @progress.is_ready(stack, at) { continue }
 
@@ -158,7 +166,7 @@ fn Loader.place(edit self, stack: [Placement], at: Size) {
 
 // This doesn't use `pivots`, since by now a carton may tip a lower one as well.
 fn Loader.holdups(edit self, stack: [Placement], ranked: [Size]) -> List<Holdup> {
-  proved require @is_valid(stack), is_stuck(stack, @progress.order)
+  proved require @is_valid(stack), is_stuck(stack, @progress.order), has_each_once(stack, ranked)
   claim @progress.order == old @progress.order and explains_stop(stack, @progress.order, result)
 
   var holdups = List<Holdup>()

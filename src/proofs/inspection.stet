@@ -23,13 +23,13 @@ proof fn every_part_passes(
   }
 }
 
-proof fn safe_steps_have_supports(
+proof fn buildable_steps_have_supports(
   stack: [Placement],
   order: [Size],
   count: Int,
   partial: [Placement],
 ) {
-  require is_safe(stack, order), 0 <= count <= order.size
+  require is_buildable(stack, order), 0 <= count <= order.size
   require every carton: Carton {
     has_carton(partial, carton) == any at in order[..count] { stack[at].carton == carton }
   }

@@ -15,15 +15,36 @@ spec fn Loader.is_valid(self, stack: [Placement]) -> Bool {
     }
 }
 
-proof fn starts_as_usual(stack: [Placement], order: [Size], count: Size) {
-  require is_usual_order_steady(stack),
-    follows_rule(stack, order),
-    count <= order.size <= stack.size <= Size.max_items()
-  claim order[..count] == usual_order(count)
-  claim count == stack.size or can_place(stack, order[..count], count)
+proof fn starts_as_plain(
+  stack: [Placement],
+  preference: Preference,
+  plain: [Size],
+  order: [Size],
+  count: Size,
+) {
+  require is_plain_order(stack, preference, plain), is_always_steady(stack, plain)
+  require follows_rule(stack, preference, order), count <= order.size <= stack.size
+  claim order[..count] == plain[..count]
+  claim count == stack.size or is_next(stack, preference, order[..count], plain[count])
   decreases count
 
-  if count > 0 { starts_as_usual(stack, order, count - 1) }
+  if count > 0 {
+    starts_as_plain(stack, preference, plain, order, count - 1)
+    prove order[count - 1] == plain[count - 1]
+  }
 
-  if count < stack.size { prove usual_order(count + 1) == usual_order(count) + [count] }
+  if count < stack.size { prove plain[..count + 1] == plain[..count] + [plain[count]] }
+}
+
+pub proof fn finished_stack_is_steady(stack: [Placement], preference: Preference, plain: [Size]) {
+  require is_plain_order(stack, preference, plain), is_always_steady(stack, plain)
+  require stack.size <= Size.max_items()
+  claim is_steady(stack, usual_order(stack.size))
+
+  prove every step, at in plain { is_ready(stack, plain[..step], at) }
+
+  pigeonhole_in_range(plain, at => at, 0, stack.size)
+  prove has_each_once(stack, plain)
+  prove has_each_once(stack, usual_order(stack.size))
+  order_is_ignored(stack, plain, usual_order(stack.size))
 }

@@ -66,3 +66,29 @@ pub proof fn tipped_by_adding(piles: Piles, stack: [Placement], loaded: [Size], 
     tips(stack, loaded + [at], base) == piles.would_tip(stack, at, base)
   }
 }
+
+// What tips depends on which cartons are loaded, and not on their order.
+pub proof fn order_is_ignored(stack: [Placement], one: [Size], other: [Size]) {
+  require is_permutation(one, other)
+  claim is_steady(stack, one) == is_steady(stack, other)
+
+  prove every base: Size { pile_mass(stack, one, base) == pile_mass(stack, other, base) } by {
+    pile_mass_is_a_sum(stack, one, base)
+    pile_mass_is_a_sum(stack, other, base)
+    permutation_sum(one, other, at => pile_mass(stack, [at], base).grams)
+    permutation_sum(one, other, at => pile_mass(stack, [at], base).moment_x)
+    permutation_sum(one, other, at => pile_mass(stack, [at], base).moment_y)
+  }
+}
+
+proof fn pile_mass_is_a_sum(stack: [Placement], loaded: [Size], base: Size) {
+  claim pile_mass(stack, loaded, base) == ExactMass {
+    grams: loaded.sum(at => pile_mass(stack, [at], base).grams),
+    moment_x: loaded.sum(at => pile_mass(stack, [at], base).moment_x),
+    moment_y: loaded.sum(at => pile_mass(stack, [at], base).moment_y),
+  }
+
+  decreases loaded.size
+
+  if loaded.size > 0 { pile_mass_is_a_sum(stack, loaded[..loaded.size - 1], base) }
+}
