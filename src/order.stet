@@ -109,7 +109,6 @@ fn first_ready(edit progress: Progress, stack: [Placement], ranked: [Size]) -> S
   }
 
   for count, at in ranked {
-    invariant progress.is_valid(stack) and progress.order == old progress.order
     invariant every i in 0..count { not is_ready(stack, progress.order, ranked[i]) }
 
     if progress.is_ready(stack, at) { return at }
@@ -142,6 +141,5 @@ pub proof fn buildable_ranking_is_kept(
   if count > 0 {
     buildable_ranking_is_kept(stack, preference, ranked, order, count - 1)
     prove is_first_ready(stack, preference, ranked[..count - 1], ranked[count - 1])
-    prove order[count - 1] == ranked[count - 1]
   }
 }

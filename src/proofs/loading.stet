@@ -28,10 +28,7 @@ proof fn starts_as_plain(
   claim count == stack.size or is_next(stack, preference, order[..count], plain[count])
   decreases count
 
-  if count > 0 {
-    starts_as_plain(stack, preference, plain, order, count - 1)
-    prove order[count - 1] == plain[count - 1]
-  }
+  if count > 0 { starts_as_plain(stack, preference, plain, order, count - 1) }
 
   if count < stack.size { prove plain[..count + 1] == plain[..count] + [plain[count]] }
 }

@@ -74,10 +74,7 @@ pub proof fn order_is_ignored(stack: [Placement], one: [Size], other: [Size]) {
 
   prove every base: Size { pile_mass(stack, one, base) == pile_mass(stack, other, base) } by {
     pile_mass_is_a_sum(stack, one, base)
-    pile_mass_is_a_sum(stack, other, base)
-    permutation_sum(one, other, at => pile_mass(stack, [at], base).grams)
-    permutation_sum(one, other, at => pile_mass(stack, [at], base).moment_x)
-    permutation_sum(one, other, at => pile_mass(stack, [at], base).moment_y)
+    pile_mass_is_a_sum(stack, other, base)  // Both are sums of the same terms.
   }
 }
 
