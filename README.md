@@ -59,6 +59,18 @@ Those judge balance by each carton's own center, and not by what's piled on it. 
 further out at every layer can pass them and still topple. So can one with a heavy carton on an
 overhang, even partway through the printed order. **Use `--tipping` for real loads.**
 
+## Loading from the back
+    out/stackcheck --pallet 1200x800 --from-back examples/groceries.csv
+
+The usual order finishes each height across the whole deck. For a bay that's open only at the front,
+`--from-back` goes by `y`, smallest first, then from the bottom up, then from left to right. Only the
+rows of the Loading order table move.
+
+Cartons are lowered from above, so one is **ready** once every carton beneath it is placed, touching
+or not. Each step places the first carton in that order that's ready. So **a carton that reaches
+further back than one beneath it is put off** until that one is placed: a lid at `y` 0 comes after the
+box at `y` 20 that holds it up.
+
 ## Tipping
     out/stackcheck --pallet 1200x800 --tipping examples/seesaw.csv
 
@@ -70,10 +82,9 @@ listed, and fails it. Here a `~` marks a coordinate that's rounded to the neares
 
     flat tips with its pile of 26 kg, centered at x ~566, y 200
 
-If the finished stack passes every check, the order is chosen a step at a time. Cartons are lowered
-from above, so one is ready once every carton beneath it is placed, touching or not. Each step places
-the first ready carton, in the usual order, that tips nothing. Tipping then says where the order
-matters:
+If the finished stack passes every check, the order is chosen a step at a time. Each step places the
+first ready carton that tips nothing, in the usual order or that of `--from-back`. So loading may
+stop in one and not in the other. Tipping then says where the order matters:
 
     drum waits for step 4, since at step 3 it would tip plank
 
@@ -90,8 +101,8 @@ The option has two limits:
 
 ## What's proved
 Each proof is about the runs that finish. For every list of cartons:
-- The order has each carton once, and after everything that supports it. The usual order goes by
-  height, then back to front, then left to right, whatever the order of the rows.
+- The order has each carton once, and after everything that supports it or is beneath it. The usual
+  order goes by height, then back to front, then left to right, whatever the order of the rows.
 - Cartons are refused for taking up the same space exactly when they do, and the two that are named
   are such a pair.
 - The contacts are just the areas where a bottom meets a top or the deck. An edge or a corner is none.
@@ -105,7 +116,14 @@ Each proof is about the runs that finish. For every list of cartons:
 - If a stack passes, take the cartons up to any step of the usual order, as a plan of their own with
   the rows in any order. That plan is accepted, is arranged as just those steps, and passes too.
 
-Of the faults and the order that `--tipping` works out (how they're printed is only tested):
+Of the order that `--from-back` works out without `--tipping` (that it's printed is only tested):
+- Each step places the first ready carton by `y`, `z` and `x`, whatever the order of the rows. That's
+  a plain sort, unless the sort would put a carton before one that's beneath it.
+- If a stack passes, so do the cartons up to any step, as a plan of their own.
+- The option doesn't change whether a stack passes.
+
+Of the faults and the order that `--tipping` works out, with or without `--from-back` (how they're
+printed is only tested):
 - A supported carton is found to tip exactly when its pile weighs something and has its center on or
   outside that hull. The pile's weight and center are exact.
 - The order has each carton once, and after every carton that supports it or is beneath it.
@@ -114,7 +132,7 @@ Of the faults and the order that `--tipping` works out (how they're printed is o
 - Each step places the first ready carton that tips nothing. Loading stops only if there's none, and
   then each ready carton is given with the lowest that it would tip.
 - A stack that fails without the option fails with it. One that passes without it, and in which
-  nothing tips at any step of the usual order, passes in that order.
+  nothing tips at any step of the order that it has without it, passes in that order.
 
 Of what's read and printed:
 - When a row is accepted, the carton's name, position, size, weight and limit are what the cells
@@ -136,6 +154,9 @@ Of what's read and printed:
 - **With `--tipping`,** which cartons are said to wait and why, the Tipping section's wording, order
   and rounding, and that the table shows the chosen order. These are compared with the model too, on
   drawn stacks of which many wait or stop. The command passes each partial stack in those orders.
+- **With `--from-back`,** that the table shows that order, that no load or other line changes without
+  `--tipping`, and the order of the cartons where loading stops. The tests against the model, and
+  those that follow a printed order, are run with the option too.
 - **The rest of reading a plan:** splitting it into rows and cells, that each row with a carton is
   kept, and which plans are refused, with what message. Drawn plans are written in the ways that
   NOTES.md allows and read back, with and without mistakes. Others get stray quotes, such as ditto
@@ -149,3 +170,4 @@ Time grows with the square of the number of cartons: 10,000 irregular ones take 
 and 100 MB, or 3 seconds with `--contacts`, and 100,000 regular ones about half a minute.
 For 10,000 cartons in 25 layers, `--tipping` usually adds under a second, even if thousands wait.
 The slowest such stack that was tried, on a ring of 3,300 supports, took 2 to 3 seconds.
+`--from-back` adds under half a second for 10,000 cartons, and up to 20 seconds for 100,000.
