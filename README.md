@@ -60,7 +60,7 @@ further out at every layer can pass them and still topple. So can one with a hea
 overhang, even partway through the printed order. **Use `--tipping` for real loads.**
 
 ## Loading from the back
-    out/stackcheck --pallet 1200x800 --from-back examples/groceries.csv
+    out/stackcheck --pallet 1200x800 --from-back examples/bay.csv
 
 The usual order finishes each height across the whole deck. For a bay that's open only at the front,
 `--from-back` goes by `y`, smallest first, then from the bottom up, then from left to right. Only the
@@ -170,4 +170,5 @@ Time grows with the square of the number of cartons: 10,000 irregular ones take 
 and 100 MB, or 3 seconds with `--contacts`, and 100,000 regular ones about half a minute.
 For 10,000 cartons in 25 layers, `--tipping` usually adds under a second, even if thousands wait.
 The slowest such stack that was tried, on a ring of 3,300 supports, took 2 to 3 seconds.
-`--from-back` adds under half a second for 10,000 cartons, and up to 20 seconds for 100,000.
+On the stacks that were tried, `--from-back` added at most 0.3 seconds for 10,000 cartons, and about
+20 seconds for 100,000.
