@@ -100,57 +100,65 @@ The option has two limits:
 - Earlier steps aren't tried again, so where loading stops, some other order might work.
 
 ## What's proved
-Each proof is about the runs that finish. For every list of cartons:
-- The order has each carton once, and after everything that supports it or is beneath it. The usual
-  order goes by height, then back to front, then left to right, whatever the order of the rows.
-- Cartons are refused for taking up the same space exactly when they do, and the two that are named
-  are such a pair.
-- The contacts are just the areas where a bottom meets a top or the deck. An edge or a corner is none.
-- A carton is called unsupported exactly when its center isn't strictly inside that hull.
-- Weight is shared by area with no rounding, and a carton is called overloaded exactly when its
+The proofs cover what's worked out from the cartons that were read. That every row is read, and that
+the report shows the results correctly, are only tested, apart from the last list here. Nor is it
+proved that a run finishes without crashing.
+
+Support and loads:
+- A plan is refused for overlapping exactly when two cartons take up the same space, and the two that
+  are named do.
+- A carton's contacts are exactly the areas where its bottom meets a carton's top or the deck.
+  Touching at an edge or a corner isn't a contact.
+- A carton is found unsupported exactly when its center isn't strictly inside the hull of its contacts.
+- Weight is shared by contact area with no rounding, and a carton is found overloaded exactly when its
   load is over its limit.
 - The load on the pallet is exactly the total weight, unless a carton rests on nothing, which
   fails the stack.
-- Each overhang is found once, with its exact distance past the pallet or past the outermost carton
-  that supports it on that side, and no others are.
-- If a stack passes, take the cartons up to any step of the usual order, as a plan of their own with
-  the rows in any order. That plan is accepted, is arranged as just those steps, and passes too.
+- A carton's overhangs are measured exactly, past the pallet and past the outermost carton that
+  supports it on each side. None is missed, repeated or invented.
 
-Of the order that `--from-back` works out without `--tipping` (that it's printed is only tested):
-- Each step places the first ready carton by `y`, `z` and `x`, whatever the order of the rows. That's
-  a plain sort, unless the sort would put a carton before one that's beneath it.
-- If a stack passes, so do the cartons up to any step, as a plan of their own.
-- The option doesn't change whether a stack passes.
+Every loading order, whatever the options:
+- It has each carton once, and after every carton that supports it or is beneath it.
+- It doesn't depend on the order of the plan's rows.
+- Wherever the loader stops, no carton placed so far is unsupported or overloaded. **That doesn't mean
+  that nothing tips,** unless you use `--tipping`.
 
-Of the faults and the order that `--tipping` works out, with or without `--from-back` (how they're
-printed is only tested):
-- A supported carton is found to tip exactly when its pile weighs something and has its center on or
-  outside that hull. The pile's weight and center are exact.
-- The order has each carton once, and after every carton that supports it or is beneath it.
-- After any step, nothing tips among the cartons placed so far. As a plan of their own, they're
-  accepted, and none is unsupported or overloaded.
+Without `--tipping`:
+- The usual order goes by height, then back to front, then left to right.
+- With `--from-back`, each step places the first ready carton by `y`, then `z`, then `x`. That's a
+  plain sort, unless the sort would put a carton before one that's beneath it.
+- `--from-back` doesn't change whether a stack passes.
+
+With `--tipping`, where piles are as defined above, and so leave out a carton that's only partly on them:
+- In the finished stack, a supported carton is found to tip exactly when its pile weighs something,
+  and the pile's center isn't strictly inside the hull of the carton's contacts. The pile's weight and
+  center are exact.
+- Wherever the loader stops, none of the cartons placed so far tips.
 - Each step places the first ready carton that tips nothing. Loading stops only if there's none, and
-  then each ready carton is given with the lowest that it would tip.
-- A stack that fails without the option fails with it. One that passes without it, and in which
-  nothing tips at any step of the order that it has without it, passes in that order.
+  then each ready carton is given with the lowest carton that it would tip.
+- A stack that fails without `--tipping` fails with it too.
+- If a stack passes without `--tipping`, and nothing tips at any step of that order, it passes with
+  `--tipping` in the same order.
 
-Of what's read and printed:
+Reading and printing:
 - When a row is accepted, the carton's name, position, size, weight and limit are what the cells
   under those headings say.
+- A verdict is only given once the input has been read to its end. But a file that was already cut
+  short is checked as it stands.
 - The report begins with PASS, and the exit code is 0, if the cartons that were read pass on the
   given pallet. If they don't, it begins with FAIL and the code is 1. A plan that's refused gets no
   report, and the code is 2, as it is when reading or writing fails.
-- A verdict is only given once the whole input has been read.
-- After PASS come the number of cartons, the total weight and the load on the pallet, and both of
-  those are printed as the exact sum of the cartons' weights.
+- After PASS come the number of cartons, the total weight and the load on the pallet. Both weights are
+  printed as the exact sum of the cartons' weights.
 - The code that writes a load in decimal gives it exactly, or else rounds it up to the next gram and
   adds a `~`.
 
 ## What's only tested
-- **The rest of the report:** the totals after FAIL, which names and numbers go in which line or
-  column, and the fractions of `--contacts`. On drawn stacks, the whole report and the exit code are
-  compared with a slow, separate model. Other tests read just what's printed: the loads on the
-  pallet add up to the total, and the command passes each partial stack in the printed order.
+- **The rest of the report:** that the table shows the order, that every fault and overhang is listed,
+  the totals after FAIL, which names and numbers go in which line or column, and the fractions of
+  `--contacts`. On drawn stacks, the whole report and the exit code are compared with a slow, separate
+  model. Other tests read just what's printed: the loads on the pallet add up to the total, and the
+  command passes each partial stack in the printed order.
 - **With `--tipping`,** which cartons are said to wait and why, the Tipping section's wording, order
   and rounding, and that the table shows the chosen order. These are compared with the model too, on
   drawn stacks of which many wait or stop. The command passes each partial stack in those orders.
