@@ -183,6 +183,47 @@ test "ditto marks in the notes don't hide a carton that would crush another" wit
   })
 }
 
+const noted_header = "name,x,y,z,length,width,height,weight,limit,note"
+
+test "ditto marks don't hide a carton after any other kind of line break" with scenarios {
+  ending = each("\r", "\u{b}", "\u{c}", "\u{85}", "\u{2028}", "\u{2029}")
+  input = "{noted_header}\na,0,0,0,600,400,300,10,5,\"{ending}b,0,0,300,600,400,300,50,5,\"\n"
+  with_tool(() => {
+    expect run_command("--pallet 1200x800 {each("", "--tipping")}", input: input)
+      == refusal("line 2: a quoted cell runs on over what looks like another row")
+  })
+}
+
+test "a note may have a line break, and another may list numbers" with scenarios {
+  ending = each("\n", "\r", "\u{b}", "\u{c}", "\u{85}", "\u{2028}", "\u{2029}")
+  input = """
+    {noted_header}
+    a,0,0,0,600,400,300,10,5,"keep{ending}dry"
+    b,0,0,300,600,400,300,50,5,"sizes 1,2,3,4,5,6,7,8,9"
+
+    """
+
+  stdout = """
+    FAIL: 2 cartons
+    Total weight: 60 kg
+    Load on the pallet: 60 kg
+
+    Loading order: none, since the stack fails
+
+    Overhangs: none
+
+    Overloaded:
+      a carries 50 kg, over its limit of 5 kg
+
+    Unsupported: none
+
+    """
+
+  with_tool(() => {
+    expect run_command("--pallet 1200x800", input: input) == CommandResult { exit_code: 1, stdout }
+  })
+}
+
 test "the pallet needs a length and a width" with scenarios {
   arguments = each("", "--pallet 1200", "--pallet 0x800", "--pallet 1x1000000001")
   with_tool(() => {
