@@ -174,29 +174,35 @@ test "the first mistake is the one that's reported, with its line" (seed: u64) {
   panic("the plan was accepted")
 }
 
+// Every way in which Unicode ends a line.
+const endings: List<Text> = ["\n", "\r\n", "\r", "\u{b}", "\u{c}", "\u{85}", "\u{2028}", "\u{2029}"]
+
 // Writes a line for each row, as a person would who doesn't know that quotes mean something in CSV.
 // Most of the quotes are in the notes, as ditto marks, inch marks, or ones that are never closed.
-fn typed_by_hand(edit rng: Rng, rows: [List<Text>]) -> Text {
+// Some lines end in `pasted_ending`, as if they came from another file.
+fn typed_by_hand(edit rng: Rng, rows: [List<Text>], pasted_ending: Str) -> Text {
   var columns = List.filled_by(10 + rng.below(2), at => at)
   rng.shuffle(edit columns)
   notes = ["", "keep dry", `"`, `"`, ` " `, `""`, `12"`, `"fragile`, `"fragile, keep dry`]
   var text = columns.map(column => headings.get(column) else "note").join(",")
   ending = pick(edit rng, ["\n", "\r\n"])
-  for row in rows {
+  for at, row in rows {
     cells = columns.map(column => {
       if column >= 9 { return pick(edit rng, notes) }
       cell = row[column]
       if rng.below(100) == 0 { pick(edit rng, ["\"{cell}", "{cell}\""]) } else { cell }
     })
 
-    text += ending + cells.join(",")
+    text += if at > 0 and rng.below(2) == 0 { pasted_ending } else { ending }
+    text += cells.join(",")
   }
 
   text
 }
 
-test "whatever quotes are typed, a plan is refused or has every carton" (seed: u64) {
+test "whatever its quotes and line endings, a plan is refused or has every carton" (seed: u64) {
   var rng = random.new(seed)
+  ending = endings[each(0..endings.size)]
 
   // Most such plans are refused, so each seed tries several.
   for _ in 0..20 {
@@ -206,7 +212,7 @@ test "whatever quotes are typed, a plan is refused or has every carton" (seed: u
 
     var rows = cells_of(edit rng, cartons)
     if rng.below(3) == 0 { rows.insert(rng.below(count + 1), List.filled(9, "")) }
-    found = read_cartons(typed_by_hand(edit rng, rows)) catch _ { continue }
+    found = read_cartons(typed_by_hand(edit rng, rows, ending)) catch _ { continue }
     expect found == cartons
   }
 }
