@@ -16,7 +16,7 @@
    edge, it fails.
 6. A carton is called overloaded exactly when it carries more than its limit, however slightly,
    with weight shared by contact area.
-7. A stray quote in a carton's row never drops a carton from the check.
+7. A stray quote in a carton's row never drops a carton from the check, however the lines end.
 8. With `--tipping`, wherever the loader stops in a printed order, the stack so far passes every
    check, tipping included.
 9. The order has every carton after every carton that's beneath it, touching or not.
@@ -54,8 +54,10 @@
 - Each of the nine columns is given once, and a row that isn't blank has as many cells as the header.
   Such a row is skipped if those nine are empty, as when it has only a note.
 - Quotes are as in standard CSV, so a quoted cell may have several lines. But its row is refused if
-  it may have taken in another: if its cells hold eight or more commas in all, and one of the pieces
-  that they divide is a whole number.
+  it may have taken in another: if its cells hold a line break, and eight or more commas in all, and
+  one of the pieces that they divide is a whole number.
+- For that rule, a line break is LF, CR, a vertical tab, a form feed, U+0085, U+2028 or U+2029. Only
+  LF or CR LF ends a row.
 - A name can't be blank or have control characters, and names that differ only in case are the same.
   So are those that differ only in how an accent is encoded.
 - A name is printed as it's written, with no quotes, even if it has a comma or is "the pallet".

@@ -168,7 +168,7 @@ Reading and printing:
 - **The rest of reading a plan:** splitting it into rows and cells, that each row with a carton is
   kept, and which plans are refused, with what message. Drawn plans are written in the ways that
   NOTES.md allows and read back, with and without mistakes. Others get stray quotes, such as ditto
-  marks, and have to be refused or keep every carton.
+  marks, and every kind of line ending, and have to be refused or keep every carton.
 - **The options,** and the spacing of the tables, by fixed examples.
 
 Overflow and indexes are checked at run time, and not proved safe. Drawn stacks are tried at the

@@ -73,9 +73,14 @@ fn next_filled(edit rows: csv.Reader) -> Bool {
 // Stray quotes, such as ditto marks, can pair up and run two rows together. The cells then hold a
 // line break, a whole row's commas, and numbers between those. Real notes rarely have all three.
 fn may_hide_a_carton(cells: [Text]) -> Bool {
-  cells.any(text => text.has('\n'))
+  cells.any(text => has_line_break(text))
     and cells.sum(text => text.count(",")) >= Column.all.size - 1
     and cells.any(text => lists_a_number(text))
+}
+
+// Only a line feed ends a row, but the program that wrote the plan may end lines with any of these.
+fn has_line_break(text: Str) -> Bool {
+  text.chars.any(c => c is '\n' | '\r' | '\u{b}' | '\u{c}' | '\u{85}' | '\u{2028}' | '\u{2029}')
 }
 
 fn lists_a_number(text: Str) -> Bool {
