@@ -7,6 +7,7 @@ import ./model_report
 import ./model_tipping { is_beneath, passes_every_check, random_seesaw }
 
 const header = "name,x,y,z,length,width,height,weight,limit\n"
+const noted_header = "name,x,y,z,length,width,height,weight,limit,note"
 
 fn with_tool(scene: fn()) { scenarios.run(main, autostart: false, scene) }
 
@@ -121,12 +122,42 @@ test "a load just over its limit is never printed as equal to it" with scenarios
   })
 }
 
-test "a plan with no cartons passes" with scenarios {
+test "a plan in which no carton is found is refused" with scenarios {
+  input = each(
+    header,
+    "{noted_header}\n,,,,,,,,,\n,,,,,,,,,wrap twice\n",
+    "{noted_header}\u{85}a,0,0,0,600,400,300,10,5,dry\u{85}b,0,0,300,600,400,300,50,5,dry\u{85}",
+    "id,name,x,y,z,length,width,height,weight,limit,\"note\n1\",a,0,0,5,1,1,1,1,1,dry\n",
+  )
+
+  options = each("", "--tipping", "--from-back --contacts")
   with_tool(() => {
-    expect check_rows([]).stdout.starts_with("PASS: 0 cartons\nTotal weight: 0 kg\n")
-    expect check_rows([], "--from-back") == check_rows([])
-    expect check_rows([], "--tipping")
-      == CommandResult { stdout: check_rows([]).stdout + "\nTipping: none\n" }
+    expect run_command("--pallet 1200x800 {options}", input: input)
+      == refusal("the plan has no cartons")
+  })
+}
+
+test "one carton is enough, even if it weighs nothing" with scenarios {
+  input = "{noted_header}\n,,,,,,,,,wrap twice\nfoam,0,0,0,600,400,300,0,0,\n"
+  stdout = """
+    PASS: 1 carton
+    Total weight: 0 kg
+    Load on the pallet: 0 kg
+
+    Loading order (mm, kg):
+      step  carton  x  y  z  carries  limit  rests on
+         1  foam    0  0  0        0      0  the pallet
+
+    Overhangs: none
+
+    Overloaded: none
+
+    Unsupported: none
+
+    """
+
+  with_tool(() => {
+    expect run_command("--pallet 1200x800", input: input) == CommandResult { stdout }
   })
 }
 
@@ -182,8 +213,6 @@ test "ditto marks in the notes don't hide a carton that would crush another" wit
       == refusal("line 3: a quoted cell runs on over what looks like another row")
   })
 }
-
-const noted_header = "name,x,y,z,length,width,height,weight,limit,note"
 
 test "ditto marks don't hide a carton after any other kind of line break" with scenarios {
   ending = each("\r", "\u{b}", "\u{c}", "\u{85}", "\u{2028}", "\u{2029}")

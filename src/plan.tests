@@ -92,6 +92,13 @@ test "a mistake above text in another encoding is reported first" {
   expect refusal(concat([header]) + latin + concat(["b"])) == "2: the text isn't UTF-8"
 }
 
+test "any other mistake is reported before a lack of cartons" {
+  expect refusal(concat([header.trim(), ",caf"]) + [0xE9]) == "1: the text isn't UTF-8"
+  expect refusal(concat(["note,{header},,,,,,,,,\ncaf"]) + [0xE9] + concat([",,,,,,,,,"]))
+    == "3: the text isn't UTF-8"
+  expect refusal("{header},,\n\"") == "3: a quote isn't closed"
+}
+
 test "a missing column is refused" {
   expect refusal("") == "1: the header has no column called name"
   expect refusal(header.replace(",limit", "")) == "1: the header has no column called limit"
