@@ -41,11 +41,12 @@ PalletSize is Shown, FromText {
 // Prints the report, and returns whether the stack passes.
 fn run(options: Options) -> Bool {
   // What's returned and what's printed are the verdict on the cartons that were read, on this
-  // pallet.
+  // pallet, and there's at least one.
   claim if succeeds {
     any plan.read_cartons(_) returned cartons {
       any arrange(arranged, deck) returned stack {
         arranged == cartons
+          and stack.size >= 1
           and deck
             == Rect { left: 0, right: options.pallet.length, back: 0, front: options.pallet.width }
           and result

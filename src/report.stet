@@ -42,6 +42,7 @@ pub spec fn states_verdict(report: [u8], stack: [Placement], passes: Bool) -> Bo
 }
 
 pub fn describe(stack: [Placement], deck: Rect, found: Inspection, preference: Preference) -> Text {
+  proved require not stack.is_empty()  // An empty stack has no faults, so it would get a PASS.
   proved require found.keeps_weight_of(stack)
   claim states_verdict(result, stack, found.passes())
 
