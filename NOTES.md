@@ -24,6 +24,7 @@
     it if nothing tips at any step of that order.
 11. Without `--tipping`, `--from-back` never changes whether a stack passes, or any load.
 12. The order doesn't depend on the order of the plan's rows.
+13. PASS is only ever printed for at least one carton.
 
 ## Other rules
 - Heights have to match exactly. A gap of 1 mm gives no support, and cartons that overlap by 1 mm
@@ -62,7 +63,7 @@
   So are those that differ only in how an accent is encoded.
 - A name is printed as it's written, with no quotes, even if it has a comma or is "the pallet".
 - A plan doesn't state its count or its weight, so one that's cut short is checked as it stands.
-- A weight or a limit may be 0, but not blank. A plan with a header and no cartons passes.
+- A weight or a limit may be 0, but not blank.
 - Only the first mistake in an invalid plan is reported, which is one on the earliest line. Cartons
   that overlap are looked for last, once every row has been read.
 - So that the arithmetic fits, a size or a coordinate is at most 1,000 km, and a weight or a limit

@@ -49,6 +49,9 @@ It's 2 for a bad command line, an invalid plan, or a failure to read or write.
 | `weight` | Its own weight in kg, with up to 3 decimal places |
 | `limit` | The most that it may carry on top, likewise |
 
+A plan in which no carton is found is refused, with exit code 2 and `the plan has no cartons`. That
+includes a header alone, or with only rows that are skipped. Any other mistake is reported first.
+
 ## The checks
 - A carton is **unsupported** unless its center is strictly inside the convex hull of its contacts.
 - It's **overloaded** if it carries more than its limit. Each carton shares its weight and its load
@@ -148,6 +151,7 @@ Reading and printing:
 - The report begins with PASS, and the exit code is 0, if the cartons that were read pass on the
   given pallet. If they don't, it begins with FAIL and the code is 1. A plan that's refused gets no
   report, and the code is 2, as it is when reading or writing fails.
+- Neither PASS nor FAIL is printed unless at least one carton was read.
 - After PASS come the number of cartons, the total weight and the load on the pallet. Both weights are
   printed as the exact sum of the cartons' weights.
 - The code that writes a load in decimal gives it exactly, or else rounds it up to the next gram and

@@ -3,7 +3,7 @@
 import random { Rng }
 import ./carton { Carton, Kilograms }
 import ./geometry { Rect }
-import ./plan { InvalidPlan, read_cartons }
+import ./plan { InvalidPlan, NoCartons, read_cartons }
 
 const far = 1_000_000_000
 const headings: List<Text> = ["name", "x", "y", "z", "length", "width", "height", "weight", "limit"]
@@ -111,7 +111,12 @@ test "each cell reaches the right field of the right carton, however it's writte
   count = rng.below(6)
   cartons = drawn_cartons(edit rng, count)
   rows = cells_of(edit rng, cartons)
-  expect read_cartons(written(edit rng, rows).text) == cartons
+  text = written(edit rng, rows).text
+  if count == 0 {
+    expect read_cartons(text) fails NoCartons {}
+  } else {
+    expect read_cartons(text) == cartons
+  }
 }
 
 // Spoils the row at `at`, and returns what the planner should be told.
@@ -166,7 +171,7 @@ test "the first mistake is the one that's reported, with its line" (seed: u64) {
 
   plan = written(edit rng, rows)
   bytes = concat([plan.text]) + if rng.below(4) == 0 { concat(["\n"]) + [0xE9] } else { [] }
-  _ = read_cartons(bytes) catch e {
+  _ = read_cartons(bytes) catch InvalidPlan(e) {
     expect e == InvalidPlan { line: plan.lines[first], reason }
     return
   }

@@ -5,7 +5,7 @@ import system
 import ./geometry { Rect, max_distance }
 import ./inspection { inspect, inspect_with_tipping }
 import ./order { Preference }
-import ./plan { InvalidPlan }
+import ./plan { InvalidPlan, NoCartons }
 import ./report
 import ./stack { Collision, arrange }
 
@@ -68,7 +68,9 @@ fn run(options: Options) -> Bool {
   }
 
   // A plan that's refused gets no part of a report.
-  claim if fails InvalidPlan(_) or fails Collision(_) { io.write_stdout never called }
+  claim if fails InvalidPlan(_) or fails NoCartons(_) or fails Collision(_) {
+    io.write_stdout never called
+  }
 
   input = io.reader_or_stdin(if options.file is some(file) { file.path() } else { none })
   deck = Rect { left: 0, right: options.pallet.length, back: 0, front: options.pallet.width }
@@ -95,6 +97,7 @@ fn main() -> u8 {
   passes = run(options) catch failure {
     message = match failure {
       InvalidPlan(e) => "line {e.line}: {e.reason}"
+      NoCartons(_) => "the plan has no cartons"
       Collision(e) => "{e.first} and {e.second} take up some of the same space"
       io.Error(e) => "{e}"
     }

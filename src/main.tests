@@ -287,6 +287,13 @@ fn check_drawn(cartons: [Carton], options: Str) -> CommandResult {
   )
 }
 
+// A drawn stack may be empty, and then the only right answer is a refusal.
+fn is_refused_as_empty(cartons: [Carton], options: Str) -> Bool {
+  if not cartons.is_empty() { return false }
+  expect check_drawn(cartons, options) == refusal("the plan has no cartons")
+  true
+}
+
 fn direction(from_back: Bool) -> Str {
   if from_back { "--from-back" } else { "" }
 }
@@ -306,7 +313,9 @@ test "the whole report and the exit code match the model" (
   expected = model_report.lines(cartons, from_back)
     + if contacts { model_report.contact_lines(cartons) } else { [] }
   with_tool(() => {
-    ended = check_drawn(cartons, direction(from_back) + if contacts { " --contacts" } else { "" })
+    options = direction(from_back) + if contacts { " --contacts" } else { "" }
+    if is_refused_as_empty(cartons, options) { return }
+    ended = check_drawn(cartons, options)
     expect ended.stdout.lines().map(line => cells(line).join(" | ")) == expected
     expect ended.exit_code == if model.is_sound(cartons) { 0 } else { 1 }
     expect ended.stderr == ""
@@ -330,7 +339,9 @@ test "with --tipping, the whole report and the exit code match the model" (
   from_back: Bool,
 ) with scenarios {
   with_tool(() => {
-    _ = expect_model_with_tipping(drawn_stack(seed, only_sound), from_back)
+    cartons = drawn_stack(seed, only_sound)
+    if is_refused_as_empty(cartons, "--tipping --contacts {direction(from_back)}") { return }
+    _ = expect_model_with_tipping(cartons, from_back)
   })
 }
 
@@ -393,6 +404,7 @@ test "--from-back is a plain sort, except where a loader would have to reach und
     var clashes = 0
     for seed in 0..300 {
       cartons = drawn_stack(u64(seed), true)
+      if is_refused_as_empty(cartons, "--from-back") { continue }
       sorted = model_report.preferred(cartons, true)
       order = printed_order(check_drawn(cartons, "--from-back").stdout, cartons)
       expect not reaches_under(order)
@@ -459,6 +471,7 @@ test "the printed loads on the pallet add up to the printed total" (seed: u64, o
   for carton in cartons { weight = weight.plus(whole(carton.weight.units)) }
 
   with_tool(() => {
+    if is_refused_as_empty(cartons, "--contacts") { return }
     report = check_drawn(cartons, "--contacts").stdout
     total = summary_load(report, "Total weight")
     on_pallet = listed_on("the pallet", report)
@@ -476,6 +489,7 @@ test "a loader who follows the printed order can stop at any step" (seed: u64, f
     with scenarios {
   cartons = drawn_stack(seed, true)
   with_tool(() => {
+    if is_refused_as_empty(cartons, "--contacts {direction(from_back)}") { return }
     report = check_drawn(cartons, "--contacts {direction(from_back)}").stdout
     var loaded = List<Carton>()
     for row in table_rows(report, "Loading order") {

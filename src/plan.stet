@@ -11,8 +11,18 @@ data Row { line: Int, headings: [Text], cells: [Text] }
 
 pub data InvalidPlan { line: Int, reason: Text }
 
+// Nobody needs an empty pallet checked, so the cartons were probably there and weren't read.
+pub data NoCartons {}
+
 pub fn read_cartons(bytes: [u8]) -> List<Carton> {
-  if bytes.utf8() is some(text) { return read_text(text) }
+  claim if succeeds { not result.is_empty() }
+
+  if bytes.utf8() is some(text) {
+    cartons = read_text(text)
+    if cartons.is_empty() { fail NoCartons {} }
+    return cartons
+  }
+
   at = bytes.split('\n').list().find_where(line => line.utf8() is none)
     else panic("some line has the invalid bytes")
 

@@ -1,7 +1,13 @@
 const header = "name,x,y,z,length,width,height,weight,limit\n"
 
 fn refusal(text: [u8]) -> Text {
-  _ = read_cartons(text) catch e { return "{e.line}: {e.reason}" }
+  _ = read_cartons(text) catch failure {
+    return match failure {
+      InvalidPlan(e) => "{e.line}: {e.reason}"
+      NoCartons(_) => "no cartons"
+    }
+  }
+
   "accepted"
 }
 
