@@ -223,6 +223,20 @@ test "ditto marks don't hide a carton after any other kind of line break" with s
   })
 }
 
+test "a header that took in a carton is refused, even if a later row is as wide" with scenarios {
+  input = """
+    id,name,x,y,z,length,width,height,weight,limit,"note
+    1",a,0,0,5,1,1,1,1,1,dry
+    2,b,0,0,0,600,400,300,10,5,"
+    3",c,0,0,300,600,400,300,50,5,dry
+    """
+
+  with_tool(() => {
+    expect run_command("--pallet 1200x800", input: input)
+      == refusal("line 1: the header runs on over what looks like a carton's row")
+  })
+}
+
 test "a note may have a line break, and another may list numbers" with scenarios {
   ending = each("\n", "\r", "\u{b}", "\u{c}", "\u{85}", "\u{2028}", "\u{2029}")
   input = """
