@@ -189,16 +189,19 @@ fn typed_by_hand(edit rng: Rng, rows: [List<Text>], pasted_ending: Str) -> Text 
   var columns = List.filled_by(10 + rng.below(2), at => at)
   rng.shuffle(edit columns)
   notes = ["", "keep dry", `"`, `"`, ` " `, `""`, `12"`, `"fragile`, `"fragile, keep dry`]
-  var text = columns.map(column => headings.get(column) else "note").join(",")
+  kinds = if rng.below(3) == 0 { 2 } else { notes.size }  // Some plans' notes have no quotes.
+  note_headings = ["note", "note", "note", "note", `"note`, `"`]
+  var text =
+    columns.map(column => headings.get(column) else pick(edit rng, note_headings)).join(",")
   ending = pick(edit rng, ["\n", "\r\n"])
-  for at, row in rows {
+  for row in rows {
     cells = columns.map(column => {
-      if column >= 9 { return pick(edit rng, notes) }
+      if column >= 9 { return pick(edit rng, notes[..kinds]) }
       cell = row[column]
       if rng.below(100) == 0 { pick(edit rng, ["\"{cell}", "{cell}\""]) } else { cell }
     })
 
-    text += if at > 0 and rng.below(2) == 0 { pasted_ending } else { ending }
+    text += if rng.below(2) == 0 { pasted_ending } else { ending }
     text += cells.join(",")
   }
 
@@ -210,7 +213,7 @@ test "whatever its quotes and line endings, a plan is refused or has every carto
   ending = endings[each(0..endings.size)]
 
   // Most such plans are refused, so each seed tries several.
-  for _ in 0..20 {
+  for _ in 0..60 {
     count = 1 + rng.below(4)
     var cartons = drawn_cartons(edit rng, count)
     for at in 0..count { cartons[at].name = "c{at}" }
