@@ -57,14 +57,18 @@
 - Quotes are as in standard CSV, so a quoted cell may have several lines. But its row is refused if
   it may have taken in another: if its cells hold a line break, and eight or more commas in all, and
   one of the pieces that they divide is a whole number.
-- For that rule, a line break is LF, CR, a vertical tab, a form feed, U+0085, U+2028 or U+2029. Only
+- A header may have taken in a row if it holds a line break, and commas divide it into 17 or more
+  pieces, of which five or more are blank or whole numbers. The plan is then refused if that header or
+  any row holds a line break, and five or more whole numbers outside the nine columns.
+- For those rules, a line break is LF, CR, a vertical tab, a form feed, U+0085, U+2028 or U+2029. Only
   LF or CR LF ends a row.
 - A name can't be blank or have control characters, and names that differ only in case are the same.
   So are those that differ only in how an accent is encoded.
 - A name is printed as it's written, with no quotes, even if it has a comma or is "the pallet".
 - A plan doesn't state its count or its weight, so one that's cut short is checked as it stands.
 - A weight or a limit may be 0, but not blank.
-- Only the first mistake in an invalid plan is reported, which is one on the earliest line. Cartons
-  that overlap are looked for last, once every row has been read.
+- Only the first mistake in an invalid plan is reported, which is one on the earliest line. Three
+  come last, once every row has been read, in this order: no cartons, a header that has taken in a
+  row, and cartons that overlap.
 - So that the arithmetic fits, a size or a coordinate is at most 1,000 km, and a weight or a limit
   is under 2^63 grams. There's no limit on the number of cartons.

@@ -233,7 +233,7 @@ test "a header that took in a carton is refused, even if a later row is as wide"
 
   with_tool(() => {
     expect run_command("--pallet 1200x800", input: input)
-      == refusal("line 1: the header runs on over what looks like a carton's row")
+      == refusal("line 1: the header runs on over what looks like another row")
   })
 }
 

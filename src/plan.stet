@@ -46,6 +46,10 @@ fn read_rows(text: Str) -> List<Carton> {
   // name.
   var rows = csv.reader(text, ',')
   headings = read_headings(edit rows)
+  header_cells = copy rows.row
+  header = Row { line: rows.line, headings, cells: header_cells }
+  is_doubled = may_be_two_rows(header.cells)
+  var hides_a_carton = is_doubled and has_spare_carton(header)
   var cartons = List<Carton>(), names = Set<Text>()
   while next_filled(edit rows) {
     if rows.row.size != headings.size {
@@ -53,6 +57,7 @@ fn read_rows(text: Str) -> List<Carton> {
     }
 
     row = Row { line: rows.line, headings, cells: rows.row }
+    if is_doubled and has_spare_carton(row) { hides_a_carton = true }
     if Column.all.all(column => cell(row, column).is_blank()) { continue }
 
     carton = read_carton(row)
@@ -61,6 +66,11 @@ fn read_rows(text: Str) -> List<Carton> {
     }
 
     cartons.push(carton)
+  }
+
+  // Such a header usually leaves no cartons, or rows of another width, which are plainer faults.
+  if hides_a_carton and not cartons.is_empty() {
+    fail invalid(header, "the header runs on over what looks like another row")
   }
 
   cartons
@@ -88,14 +98,37 @@ fn may_hide_a_carton(cells: [Text]) -> Bool {
     and cells.any(text => lists_a_number(text))
 }
 
+// A row that's run into the header becomes more headings, so later rows fit if they're run together
+// too. It has six positions and sizes, or blanks, and only the first can be joined to a heading.
+fn may_be_two_rows(header: [Text]) -> Bool {
+  pieces = header.flat_map(text => text.split(',').list())
+  header.any(text => has_line_break(text))
+    and pieces.size >= 2 * Column.all.size - 1
+    and pieces.count(piece => piece.is_blank() or is_whole_number(piece)) >= 5
+}
+
+// Whether a row has a line break, and a second carton's numbers in the columns that are ignored.
+fn has_spare_carton(row: Row) -> Bool {
+  var numbers = 0
+  for at, text in row.cells {
+    if Column.from_name(row.headings[at]) is none {
+      numbers += text.split(',').list().count(piece => is_whole_number(piece))
+    }
+  }
+
+  numbers >= 5 and row.cells.any(text => has_line_break(text))
+}
+
 // Only a line feed ends a row, but the program that wrote the plan may end lines with any of these.
 fn has_line_break(text: Str) -> Bool {
   text.chars.any(c => c is '\n' | '\r' | '\u{b}' | '\u{c}' | '\u{85}' | '\u{2028}' | '\u{2029}')
 }
 
 fn lists_a_number(text: Str) -> Bool {
-  text.has(',') and text.split(',').any(piece => unicode.trim(piece).to_int() is not none)
+  text.has(',') and text.split(',').any(piece => is_whole_number(piece))
 }
+
+fn is_whole_number(text: Str) -> Bool { unicode.trim(text).to_int() is not none }
 
 fn read_headings(edit rows: csv.Reader) -> List<Text> {
   headings: List<Text> = if next_filled(edit rows) {

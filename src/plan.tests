@@ -55,6 +55,24 @@ test "a quote can't hide a carton in a heading, or one that has a mistake" {
     == "1: a quoted cell runs on over what looks like another row"
 }
 
+test "a header that took in a blank row can't hide a carton in the row below" {
+  other = tea.replace("tea", "rice")
+  text = "{header.trim()},note\u{b},,,,,,,,,keep dry\r\n{tea},\u{b}{other},keep dry"
+  expect refusal(text) == "1: the header runs on over what looks like another row"
+}
+
+test "a wide spreadsheet may have wrapped headings, unnamed columns, long notes and numbers" {
+  (others, cells) = each(
+    ("\"ship\nto\",a,b,c,d,e,f,g", "\"Acme\nLeeds\",1,2,3,4,5,6,7"),
+    ("\"ship\nto\",,,,,,,", "\"Acme\nLeeds\",1,2,3,4,,,"),
+    ("\"ship\nto\",,,,,,,", "Acme,1,2,3,4,5,6,7"),
+    ("\"ship\nto\",1,2,3,4,5,6", "\"Acme\nLeeds\",1,2,3,4,5,6"),
+    ("ship to,1,2,3,4,5,6,7", "\"Acme\nLeeds\",1,2,3,4,5,6,7"),
+  )
+
+  expect reads_as_tea("{others},{header}{cells},{tea}")
+}
+
 test "two pairs of quotes can't splice two rows into one carton" {
   text = """
     note,x,weight,note,y,limit,length,height,name,width,z
