@@ -33,11 +33,14 @@ expect_text out 'base has its center on or past the edge of its support (the pal
 expect_exit 2 --pallet 1200x800 missing.csv
 expect_text err 'no such file or folder'
 
-# A stack that passes mustn't exit with 0 if its report was lost.
+# Whatever is being printed, the command says so and exits with 2 if it was lost.
 if [ -w /dev/full ]; then
-  code=0
-  "$PROGRAM" --pallet 1200x800 plan.csv > /dev/full 2> err || code=$?
-  [ "$code" = 2 ] || { echo "a full disk: expected exit code 2, but got $code"; exit 1; }
+  for arguments in '--pallet 1200x800 plan.csv' '--pallet 300x800 --contacts plan.csv' --help -h; do
+    code=0
+    "$PROGRAM" $arguments > /dev/full 2> err || code=$?
+    [ "$code" = 2 ] || { echo "$arguments on a full disk: expected exit code 2, but got $code"; exit 1; }
+    expect_text err 'stackcheck: "standard output": the disk is full'
+  done
 fi
 
 expect_exit 0 --help
