@@ -85,6 +85,17 @@ fn run(options: Options) -> Bool {
   found.passes()
 }
 
+// If cli printed the help, a failure to write it would exit with 101.
+fn print_help(lines: [LogLine]) -> u8 {
+  io.write_stdout(lines.map(line => line.unquoted() + "\n").join("")) catch e {
+    return complain("{e}")
+  }
+
+  0
+}
+
+fn complain(message: Str) -> u8 { io.report(2, "stackcheck: {system.unquoted_line(message)}") }
+
 fn main() -> u8 {
   claim if run returned true { result == 0 }
   claim if run returned false { result == 1 }
@@ -93,7 +104,10 @@ fn main() -> u8 {
   // Once the command line is accepted, there's no way out that skips the check.
   claim after cli.read<Options>(_) returned given { run(given) called }
 
-  options = cli.read<Options>("stackcheck") catch e { return cli.report(e) }
+  options = cli.read<Options>("stackcheck", prints_help: false) catch e {
+    return if e.reason is :help { print_help(e.help) } else { cli.report(e) }
+  }
+
   passes = run(options) catch failure {
     message = match failure {
       InvalidPlan(e) => "line {e.line}: {e.reason}"
@@ -102,7 +116,7 @@ fn main() -> u8 {
       io.Error(e) => "{e}"
     }
 
-    return io.report(2, "stackcheck: {system.unquoted_line(message)}")
+    return complain(message)
   }
 
   if passes { 0 } else { 1 }
