@@ -133,14 +133,15 @@ fn Loads.pass_down(edit self, at: Int, placed: Placement) {
   }
 
   spec before = self
-  spec each_mm = pressure(before, at, placed)
+  each_mm = @pressure_under(at, placed)
   for count, contact in placed.contacts {
-    invariant has_spread(each_mm, placed.contacts[..count], before, self)
+    invariant has_spread(each_mm.value(), placed.contacts[..count], before, self)
     invariant @stranded == before.stranded and @carried[at] == before.carried[at]
     invariant @in_flight(at)
-      == before.in_flight(at) + each_mm * placed.contacts[..count].sum(done => done.rect.area())
+      == before.in_flight(at)
+        + each_mm.value() * placed.contacts[..count].sum(done => done.rect.area())
 
-    @add(contact.support, @through(at, placed, contact))
+    @add(contact.support, each_mm.mul_int(contact.rect.area()))
   }
 }
 
@@ -151,13 +152,14 @@ fn Loads.add(edit self, support: Support, share: Integer) {
   }
 }
 
-// Returns the load that the carton at position `at` puts on one of its contacts.
-pub fn Loads.through(self, at: Int, placed: Placement, contact: Contact) -> Integer {
-  claim result.value() == pressure(self, at, placed) * contact.rect.area()
+// Returns the load that the carton at position `at` puts on each square millimeter of its contacts.
+pub fn Loads.pressure_under(self, at: Int, placed: Placement) -> Integer {
+  require not placed.contacts.is_empty()
+  claim result.value() == pressure(self, at, placed)
 
   division = @gross(at, placed).div_rem_truncated(Integer.from_int(supported_area(placed)))
     else panic("a contact has some area")
-  division.quotient.mul_int(contact.rect.area())
+  division.quotient
 }
 
 // Returns a carton's own weight plus what it carries.

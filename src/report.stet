@@ -73,6 +73,8 @@ pub fn describe(stack: [Placement], deck: Rect, found: Inspection, preference: P
 pub fn describe_contacts(stack: [Placement], loads: Loads) -> Text {
   var rows: List<List<Text>> = [["carton", "rests on", "x", "y", "length", "width", "load"]]
   for at, placed in stack {
+    if placed.contacts.is_empty() { continue }
+    pressure = loads.pressure_under(at, placed)
     for contact in placed.contacts {
       rect = contact.rect
       rows.push([
@@ -82,7 +84,7 @@ pub fn describe_contacts(stack: [Placement], loads: Loads) -> Text {
         "{rect.back}",
         "{rect.right - rect.left}",
         "{rect.front - rect.back}",
-        exact_kilograms(loads.through(at, placed, contact), loads),
+        exact_kilograms(pressure.mul_int(rect.area()), loads),
       ])
     }
   }
