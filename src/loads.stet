@@ -172,20 +172,32 @@ pub fn Loads.in_parts(self, weight: Weight) -> Integer { @parts_per_gram.mul_int
 fn supported_area(placed: Placement) -> Int { placed.contacts.sum(contact => contact.rect.area()) }
 
 // On its way down, a weight is divided by at most one carton's supported area at each height. So
-// cartons that match in both need only one factor, which keeps a regular stack's numbers small.
+// each height needs only the least common multiple of its areas, which keeps the numbers small.
 fn common_denominator(stack: [Placement]) -> Integer {
   claim result.value() == denominator(stack)
 
-  var product = Integer.from_int(1), factors = Set<(Int, Int)>()
+  var product = Integer.from_int(1), multiples = Map<Int, Integer>()
   for count, placed in stack {
     invariant product.value() == denominator(stack[..count])
-    invariant every factor: (Int, Int) {
-      factors.has(factor) == (factor.1 > 0 and has_factor(stack[..count], factor.0, factor.1))
+    invariant every height: Int {
+      multiple_at(height, stack[..count])
+        == if multiples.get(height) is some(multiple) { multiple.value() } else { 1 }
     }
 
-    area = supported_area(placed)
-    if area > 0 and factors.add((placed.carton.bottom, area)) { product = product.mul_int(area) }
+    edit multiple = multiples.get_or_insert(placed.carton.bottom, Integer.from_int(1))
+    factor = missing_factor(multiple, supported_area(placed))
+    multiple = multiple.mul_int(factor)
+    product = product.mul_int(factor)
   }
 
   product
+}
+
+// Returns what `n` has to be multiplied by, so that `area` divides it.
+fn missing_factor(n: Integer, area: Int) -> Int {
+  claim if n.value() >= 1 and area >= 0 { result == factor_for(n.value(), area) }
+
+  division = n.div_rem_floor(Integer.from_int(area)) else return 1  // It rests on nothing.
+  remainder = division.remainder.to_int() else panic("a remainder is under the area")
+  area / area.gcd(remainder)
 }

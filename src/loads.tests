@@ -29,6 +29,17 @@ test "a third of a gram isn't lost" {
   expect loads.on_pallet == loads.in_parts(30.001)
 }
 
+test "areas at one height share their common factors" {
+  loads = loads_of([
+    box("a", 0, 0, 0, length: 4),
+    box("b", 100, 0, 0, length: 6),
+    box("c", 200, 0, 0, length: 4),
+    box("on a", 0, 0, 100, length: 3),
+  ])
+
+  expect loads.parts_per_gram == Integer.from_int(1200 * 300)
+}
+
 test "a carton that rests on nothing strands its weight and its load" {
   loads = loads_of([box("a", 0, 0, 0), box("floats", 0, 0, 101), box("on it", 0, 0, 201)])
   expect loads.on_pallet == loads.in_parts(10) and loads.stranded == loads.in_parts(20)

@@ -113,6 +113,52 @@ test "--contacts adds the rectangles, with loads that add up exactly" with scena
   })
 }
 
+test "crossed slats of unequal length get exact loads" with scenarios {
+  rows = [
+    "s1,0,0,0,100,800,20,1,99", "s2,300,0,0,110,700,20,1,99", "s3,600,0,0,120,790,20,1,99",
+    "t1,0,0,20,720,100,20,1,99", "t2,0,650,20,650,130,20,2,99", "u,250,0,40,100,770,20,7,0",
+  ]
+  stdout = """
+    PASS: 6 cartons
+    Total weight: 13 kg
+    Load on the pallet: 13 kg
+
+    Loading order (mm, kg):
+      step  carton    x    y   z  carries  limit  rests on
+         1  s1        0    0   0   ~4.293     99  the pallet
+         2  s2      300    0   0   ~2.674     99  the pallet
+         3  s3      600    0   0   ~3.034     99  the pallet
+         4  t1        0    0  20   ~3.182     99  s1, s2, s3
+         5  t2        0  650  20   ~3.819     99  s1, s2, s3
+         6  u       250    0  40        0      0  t1, t2
+
+    Overhangs: none
+
+    Overloaded: none
+
+    Unsupported: none
+
+    Contacts (mm, kg):
+      carton  rests on      x    y  length  width  load
+      s1      the pallet    0    0     100    800  48031/9075
+      s2      the pallet  300    0     110    700  3031/825
+      s3      the pallet  600    0     120    790  12201/3025
+      t1      s1            0    0     100    100  460/363
+      t1      s2          300    0     110    100  46/33
+      t1      s3          600    0     120    100  184/121
+      t2      s1            0  650     100    130  832/275
+      t2      s2          300  650     110     50  1.28
+      t2      s3          600  650      50    130  416/275
+      u       t1          250    0     100    100  35/11
+      u       t2          250  650     100    120  42/11
+
+    """
+
+  with_tool(() => {
+    expect check_rows(rows, "--contacts") == CommandResult { stdout }
+  })
+}
+
 test "a load just over its limit is never printed as equal to it" with scenarios {
   rows = ["a,0,0,0,999,9,9,1,9", "b,999,0,0,1,9,9,1,0.001", "lid,0,0,9,1000,9,9,1.001,0"]
   with_tool(() => {

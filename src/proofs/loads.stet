@@ -2,7 +2,7 @@ part of loads
 
 // ## Why every division comes out even
 // What a carton carries has only been divided at greater heights than its own. So it's still a
-// multiple of all the factors at its height and below, one of which is its supported area.
+// multiple of all the factors at its height and below, and so of its supported area.
 
 spec fn divides(divisor: Int, n: Int) -> Bool { divisor >= 1 and n >= 0 and n % divisor == 0 }
 
@@ -11,9 +11,26 @@ proof fn divides_quotient(a: Int, b: Int, n: Int) {
   claim n / b * b == n and divides(a, n / b)
 }
 
-spec fn has_factor(stack: [Placement], height: Int, area: Int) -> Bool {
-  any placed in stack {
-    placed.carton.bottom == height and contact_area(placed) == area
+spec fn factor_for(n: Int, area: Int) -> Int {
+  require n >= 1
+  claim result >= 1
+  claim if area >= 1 { divides(area, n * result) }
+
+  if area < 1 { return 1 }
+  if area > Int.max_value() { return area }  // Too large for gcd, and for any real carton.
+  area / area.gcd(n % area)
+}
+
+// A common multiple of the supported areas at one height.
+spec fn multiple_at(height: Int, stack: [Placement]) -> Int {
+  claim result >= 1
+
+  last = stack.last() else return 1
+  before = multiple_at(height, stack[..stack.size - 1])
+  if last.carton.bottom == height {
+    before * factor_for(before, contact_area(last))
+  } else {
+    before
   }
 }
 
@@ -22,10 +39,9 @@ spec fn factors_below(height: Int, stack: [Placement]) -> Int {
 
   last = stack.last() else return 1
   earlier = stack[..stack.size - 1]
-  area = contact_area(last)
-  is_new = area > 0 and not has_factor(earlier, last.carton.bottom, area)
-  if is_new and last.carton.bottom < height {
-    factors_below(height, earlier) * area
+  factor = factor_for(multiple_at(last.carton.bottom, earlier), contact_area(last))
+  if last.carton.bottom < height {
+    factors_below(height, earlier) * factor
   } else {
     factors_below(height, earlier)
   }
@@ -43,16 +59,18 @@ proof fn lower_factors_divide(low: Int, high: Int, stack: [Placement]) {
   }
 }
 
-proof fn area_is_a_factor(height: Int, area: Int, stack: [Placement]) {
-  require area >= 1, has_factor(stack, height, area)
-  claim divides(factors_below(height, stack) * area, factors_below(height + 1, stack))
+proof fn height_adds_its_multiple(height: Int, stack: [Placement]) {
+  claim factors_below(height + 1, stack)
+    == factors_below(height, stack) * multiple_at(height, stack)
 
-  earlier = stack[..stack.size - 1]
-  if has_factor(earlier, height, area) {
-    area_is_a_factor(height, area, earlier)
-  } else {
-    lower_factors_divide(height, height + 1, earlier)
-  }
+  if not stack.is_empty() { height_adds_its_multiple(height, stack[..stack.size - 1]) }
+}
+
+proof fn area_divides_multiple(at: Int, stack: [Placement]) {
+  require 0 <= at < stack.size, contact_area(stack[at]) >= 1
+  claim divides(contact_area(stack[at]), multiple_at(stack[at].carton.bottom, stack))
+
+  if at < stack.size - 1 { area_divides_multiple(at, stack[..stack.size - 1]) }
 }
 
 spec fn is_divisible(stack: [Placement], loads: Loads) -> Bool {
@@ -72,7 +90,9 @@ proof fn pressure_is_whole(at: Int, stack: [Placement], loads: Loads) {
   area = contact_area(stack[at])
   lower_factors_divide(height + 1, max_distance + 1, stack)
   if area > 0 {
-    area_is_a_factor(height, area, stack)
+    height_adds_its_multiple(height, stack)
+    area_divides_multiple(at, stack)
+    prove divides(factors_below(height, stack) * area, factors_below(height + 1, stack))
     divides_quotient(factors_below(height, stack), area, gross_load(loads, at, stack[at]))
   }
 }
