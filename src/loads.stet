@@ -93,6 +93,7 @@ pub fn share_weight(stack: [Placement]) -> Loads {
 
   // From the top down, so that a carton has all of its load before it passes that on.
   for at, placed in reverse stack {
+    // The cartons from `at` on have passed their loads down, and none of their weight is lost.
     invariant is_settled_from(at, stack, loads)
     invariant loads.in_flight(at)
       == denominator(stack) * stack[at..].sum(done => done.carton.weight.units)

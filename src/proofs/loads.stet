@@ -92,7 +92,6 @@ proof fn pressure_is_whole(at: Int, stack: [Placement], loads: Loads) {
   if area > 0 {
     height_adds_its_multiple(height, stack)
     area_divides_multiple(at, stack)
-    prove divides(factors_below(height, stack) * area, factors_below(height + 1, stack))
     divides_quotient(factors_below(height, stack), area, gross_load(loads, at, stack[at]))
   }
 }

@@ -12,7 +12,6 @@ proof fn contacts_measure_as_cartons_do(placed: Placement, earlier: [Placement],
   footprint = placed.carton.footprint
   contacts = contacts_with_cartons(placed)
   bases = footprints_under(placed, earlier)
-  prove every contact in placed.contacts { is_real(contact, placed.carton, earlier, deck) }
 
   prove every at, other in earlier {
     if placed.carton.contact_with(other.carton) is some(rect) { contacts.has(rect) }

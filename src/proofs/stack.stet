@@ -76,6 +76,5 @@ proof fn keeps_contacts(
     }
   }
 
-  prove moved.strictly_sorted((one, other) => one.is_listed_before(other))
   same_members_sorted(whole.contacts, moved, (one, other) => one.is_listed_before(other))
 }
