@@ -178,9 +178,18 @@ Reading and printing:
 Overflow and indexes are checked at run time, and not proved safe. Drawn stacks are tried at the
 largest size, and with totals too large for 64 bits.
 
-Time grows with the square of the number of cartons: 10,000 irregular ones take about half a second
-and 100 MB, or 3 seconds with `--contacts`, and 100,000 regular ones about half a minute.
-For 10,000 cartons in 25 layers, `--tipping` usually adds under a second, even if thousands wait.
-The slowest such stack that was tried, on a ring of 3,300 supports, took 2 to 3 seconds.
+## How long it takes
+Time grows with the square of the number of cartons, so 100,000 regular ones take about half a minute.
+It also grows with the number of contacts, and with how many different areas the cartons rest on,
+since that makes the exact loads longer. These times are for 10,000 cartons in 25 layers:
+
+| Stack | Report | With `--contacts` |
+|-|-|-|
+| Cartons of about 60 by 40 mm, cut differently at each layer | 0.1 seconds | 0.3 seconds, and prints 8 MB |
+| Unequal cartons of about 400 by 256 mm, turned at each layer, on a 6400x6400 pallet | 0.3 seconds | 20 to 30 seconds and 660 MB of memory, and prints 147 MB |
+| Crossed slats of unequal length, each resting on hundreds, as in test/slats.sh | About 5 seconds and 430 MB of memory | Not practical: it has 3.3 million contacts, whose fractions would fill tens of GB |
+
+For 10,000 cartons in 25 layers, `--tipping` usually adds under a second, even if thousands wait. It
+adds about 2 seconds for the slats, and a stack on a ring of 3,300 supports took 2 to 3 seconds with it.
 On the stacks that were tried, `--from-back` added at most 0.3 seconds for 10,000 cartons, and about
 20 seconds for 100,000.
