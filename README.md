@@ -60,7 +60,19 @@ includes a header alone, or with only rows that are skipped. Any other mistake i
 
 Those judge balance by each carton's own center, and not by what's piled on it. So a stack that leans
 further out at every layer can pass them and still topple. So can one with a heavy carton on an
-overhang, even partway through the printed order. **Use `--tipping` for real loads.**
+overhang, even partway through the printed order.
+
+**Use `--tipping` for real loads, but even then a PASS doesn't show that a stack is safe.** Check these
+three things yourself. REVIEWS.md has the rows for each example.
+- **An interlocked stack can topple.** Where every upper carton rests on two or more others, `--tipping`
+  may check nothing more, so **`Tipping: none` doesn't show that an interlocked stack stands.** One
+  passes whose center of weight is 160 mm past its base.
+- **A carton can be crushed by a load that's directly over it.** Weight is shared by contact area,
+  wherever it sits. A board with 100 kg on it, directly over eggs whose limit is 20, passes because
+  most of the board's contact is with another carton.
+- **A carton can be held by almost nothing.** A contact counts however small it is, and a gap between
+  supports isn't listed as an overhang. A 40 kg carton that's held only by 10 by 10 mm at two opposite
+  corners passes with no remark.
 
 ## Loading from the back
     out/stackcheck --pallet 1200x800 --from-back examples/bay.csv
@@ -97,9 +109,9 @@ If every ready carton would tip something, the stack fails:
     left would tip plank
     right would tip plank
 
-The option has two limits:
+Besides the limits under [The checks](#the-checks), the option has two of its own:
 - A carton that rests partly on a pile isn't counted in it, though it may really tip that pile or
-  hold it down.
+  hold it down. In an interlocked stack, each pile may be just one carton.
 - Earlier steps aren't tried again, so where loading stops, some other order might work.
 
 ## What's proved
@@ -124,7 +136,7 @@ Every loading order, whatever the options:
 - It has each carton once, and after every carton that supports it or is beneath it.
 - It doesn't depend on the order of the plan's rows.
 - Wherever the loader stops, no carton placed so far is unsupported or overloaded. **That doesn't mean
-  that nothing tips,** unless you use `--tipping`.
+  that nothing tips.** `--tipping` rules that out only for piles as they're defined above.
 
 Without `--tipping`:
 - The usual order goes by height, then back to front, then left to right.
