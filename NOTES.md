@@ -1,11 +1,10 @@
 # Notes
 
 ## Open questions about the spec
-- **Is this the order that's wanted from `--from-back` when a carton reaches further back than one
-  beneath it?** The ticket asks for a plain sort by `y`, `z` and `x`. That would list a lid at `y` 0
-  before the box at `y` 20 that holds it up, against rules 1, 2 and 9. The rules are kept: the lid is
-  put off until the box is placed, and the box keeps its own turn. So on those stacks, and no others,
-  `y` goes back down somewhere in the table, and the loader may have to reach over a carton.
+- **Is it right to refuse a header that looks like two rows, even when cartons are found under it?**
+  Rule 7 needs it, since such a plan can lose every other carton. But it also refuses a few real
+  spreadsheets, such as one of 17 columns with a wrapped heading and five headings that are sizes.
+  Taking the line break out of the heading gets one accepted. The exact rule is below.
 
 ## Rules that must always hold
 1. A loader is told to place every carton once, and only after everything that supports it.

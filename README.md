@@ -84,7 +84,7 @@ rows of the Loading order table move.
 Cartons are lowered from above, so one is **ready** once every carton beneath it is placed, touching
 or not. Each step places the first carton in that order that's ready. So **a carton that reaches
 further back than one beneath it is put off** until that one is placed: a lid at `y` 0 comes after the
-box at `y` 20 that holds it up.
+box at `y` 20 that holds it up. The lower carton keeps its own turn.
 
 ## Tipping
     out/stackcheck --pallet 1200x800 --tipping examples/seesaw.csv
@@ -162,7 +162,7 @@ Reading and printing:
   short is checked as it stands.
 - The report begins with PASS, and the exit code is 0, if the cartons that were read pass on the
   given pallet. If they don't, it begins with FAIL and the code is 1. A plan that's refused gets no
-  report, and the code is 2, as it is when reading or writing fails.
+  report, and the code is 2, as it is when reading the plan or writing the report fails.
 - Neither PASS nor FAIL is printed unless at least one carton was read.
 - After PASS come the number of cartons, the total weight and the load on the pallet. Both weights are
   printed as the exact sum of the cartons' weights.
@@ -185,7 +185,8 @@ Reading and printing:
   kept, and which plans are refused, with what message. Drawn plans are written in the ways that
   NOTES.md allows and read back, with and without mistakes. Others get stray quotes, such as ditto
   marks, and every kind of line ending, and have to be refused or keep every carton.
-- **The options,** and the spacing of the tables, by fixed examples.
+- **The options,** the spacing of the tables, and that `--help` exits with 2 if it can't write, by
+  fixed examples.
 
 Overflow and indexes are checked at run time, and not proved safe. Drawn stacks are tried at the
 largest size, and with totals too large for 64 bits.
