@@ -41,6 +41,9 @@ The exit code is 0 if the stack passes, and 1 if it fails, in which case there's
 It's 2 for a bad command line, an invalid plan, or a failure to read or write.
 
 ## The plan
+A plan is a comma-separated UTF-8 file with a header, and then a row for each carton. It needs these
+nine columns, in any order. Other columns, such as notes, are ignored.
+
 | Column | Meaning |
 |-|-|
 | `name` | A different one for each carton |
@@ -50,7 +53,11 @@ It's 2 for a bad command line, an invalid plan, or a failure to read or write.
 | `limit` | The most that it may carry on top, likewise |
 
 A plan in which no carton is found is refused, with exit code 2 and `the plan has no cartons`. That
-includes a header alone, or with only rows that are skipped. Any other mistake is reported first.
+includes a header alone, or with only blank rows and notes.
+
+A stray quote or an odd line ending can join two rows and hide a carton, so a plan is also refused if a
+cell or the header `runs on over what looks like another row`. That's a guess, and **a real heading or
+note of several lines can be refused** too. Take the line break out of it, and it's accepted.
 
 ## The checks
 - A carton is **unsupported** unless its center is strictly inside the convex hull of its contacts.
@@ -77,9 +84,9 @@ three things yourself. REVIEWS.md has the rows for each example.
 ## Loading from the back
     out/stackcheck --pallet 1200x800 --from-back examples/bay.csv
 
-The usual order finishes each height across the whole deck. For a bay that's open only at the front,
-`--from-back` goes by `y`, smallest first, then from the bottom up, then from left to right. Only the
-rows of the Loading order table move.
+The **usual order** finishes each height across the whole deck, from back to front and then from left
+to right. For a bay that's open only at the front, `--from-back` goes from back to front, then from the
+bottom up, then from left to right. Whichever you choose is the **preferred order**.
 
 Cartons are lowered from above, so one is **ready** once every carton beneath it is placed, touching
 or not. Each step places the first carton in that order that's ready. So **a carton that reaches
