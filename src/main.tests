@@ -1,23 +1,11 @@
 // These tests run the real main on a simulated machine.
 import big { Integer }
-import server/scenarios { CommandResult, run_command }
+import server/scenarios { CommandResult }
 import ./carton { Carton, Kilograms }
+import ./command/runner { check_plan, header, plan_of, refusal, run_main }
 import ./model { Grams, whole }
 import ./model_report
 import ./model_tipping { is_beneath, passes_every_check, random_seesaw }
-
-const header = "name,x,y,z,length,width,height,weight,limit\n"
-const noted_header = "name,x,y,z,length,width,height,weight,limit,note"
-
-fn with_tool(scene: fn()) { scenarios.run(main, autostart: false, scene) }
-
-fn check_rows(rows: [Str], options: Str = "") -> CommandResult {
-  run_command("--pallet 1200x800 {options}", input: header + rows.join("\n"))
-}
-
-fn refusal(message: Str) -> CommandResult {
-  CommandResult { exit_code: 2, stderr: "stackcheck: {message}\n" }
-}
 
 test "a sound stack gets a loading order" with scenarios {
   rows = [
@@ -42,7 +30,7 @@ test "a sound stack gets a loading order" with scenarios {
 
     """
 
-  with_tool(() => { expect check_rows(rows) == CommandResult { stdout } })
+  expect check_plan(plan_of(rows)) == CommandResult { stdout }
 }
 
 test "a failing stack gets all of its faults, and no order" with scenarios {
@@ -70,9 +58,7 @@ test "a failing stack gets all of its faults, and no order" with scenarios {
 
     """
 
-  with_tool(() => {
-    expect check_rows(rows) == CommandResult { exit_code: 1, stdout }
-  })
+  expect check_plan(plan_of(rows)) == CommandResult { exit_code: 1, stdout }
 }
 
 test "overhangs are listed for each side and height, and don't fail the stack" with scenarios {
@@ -86,15 +72,15 @@ test "overhangs are listed for each side and height, and don't fail the stack" w
     Overloaded: none
     """
 
-  with_tool(() => {
-    ended = check_rows(rows)
-    expect ended.exit_code == 0 and ended.stdout.contains(overhangs)
-  })
+  ended = check_plan(plan_of(rows))
+  expect ended.exit_code == 0 and ended.stdout.contains(overhangs)
 }
 
 test "--contacts adds the rectangles, with loads that add up exactly" with scenarios {
-  input = header
-    + "a,-10,0,0,410,300,9,12,50\nb,400,0,0,400,300,9,8,50\ntop,200,5,9,300,200,9,9.5,1\nlid,200,5,18,9,8,9,0.5,0"
+  plan = plan_of([
+    "a,-10,0,0,410,300,9,12,50", "b,400,0,0,400,300,9,8,50", "top,200,5,9,300,200,9,9.5,1",
+    "lid,200,5,18,9,8,9,0.5,0",
+  ])
   contacts = """
 
     Contacts (mm, kg):
@@ -107,10 +93,8 @@ test "--contacts adds the rectangles, with loads that add up exactly" with scena
 
     """
 
-  with_tool(() => {
-    stdout = run_command("--pallet 1200x800", input: input).stdout + contacts
-    expect run_command("--pallet 1200x800 --contacts", input: input) == CommandResult { stdout }
-  })
+  stdout = check_plan(plan).stdout + contacts
+  expect check_plan(plan, "--contacts") == CommandResult { stdout }
 }
 
 test "crossed slats of unequal length get exact loads" with scenarios {
@@ -154,37 +138,30 @@ test "crossed slats of unequal length get exact loads" with scenarios {
 
     """
 
-  with_tool(() => {
-    expect check_rows(rows, "--contacts") == CommandResult { stdout }
-  })
+  expect check_plan(plan_of(rows), "--contacts") == CommandResult { stdout }
 }
 
 test "a load just over its limit is never printed as equal to it" with scenarios {
   rows = ["a,0,0,0,999,9,9,1,9", "b,999,0,0,1,9,9,1,0.001", "lid,0,0,9,1000,9,9,1.001,0"]
-  with_tool(() => {
-    ended = check_rows(rows)
-    expect ended.exit_code == 1
-    expect ended.stdout.contains("b carries ~0.002 kg, over its limit of 0.001 kg\n")
-  })
+  ended = check_plan(plan_of(rows))
+  expect ended.exit_code == 1
+  expect ended.stdout.contains("b carries ~0.002 kg, over its limit of 0.001 kg\n")
 }
 
 test "a plan in which no carton is found is refused" with scenarios {
-  input = each(
-    header,
-    "{noted_header}\n,,,,,,,,,\n,,,,,,,,,wrap twice\n",
-    "{noted_header}\u{85}a,0,0,0,600,400,300,10,5,dry\u{85}b,0,0,300,600,400,300,50,5,dry\u{85}",
+  plan = each(
+    "{header}\n",
+    "{header},note\n,,,,,,,,,\n,,,,,,,,,wrap twice\n",
+    "{header},note\u{85}a,0,0,0,600,400,300,10,5,dry\u{85}b,0,0,300,600,400,300,50,5,dry\u{85}",
     "id,name,x,y,z,length,width,height,weight,limit,\"note\n1\",a,0,0,5,1,1,1,1,1,dry\n",
   )
 
   options = each("", "--tipping", "--from-back --contacts")
-  with_tool(() => {
-    expect run_command("--pallet 1200x800 {options}", input: input)
-      == refusal("the plan has no cartons")
-  })
+  expect check_plan(plan, options) == refusal("the plan has no cartons")
 }
 
 test "one carton is enough, even if it weighs nothing" with scenarios {
-  input = "{noted_header}\n,,,,,,,,,wrap twice\nfoam,0,0,0,600,400,300,0,0,\n"
+  plan = "{header},note\n,,,,,,,,,wrap twice\nfoam,0,0,0,600,400,300,0,0,\n"
   stdout = """
     PASS: 1 carton
     Total weight: 0 kg
@@ -202,24 +179,18 @@ test "one carton is enough, even if it weighs nothing" with scenarios {
 
     """
 
-  with_tool(() => {
-    expect run_command("--pallet 1200x800", input: input) == CommandResult { stdout }
-  })
+  expect check_plan(plan) == CommandResult { stdout }
 }
 
 test "the heaviest cartons add up exactly" with scenarios {
   rows = ["a,0,0,0,1,1,1,9223372036854775.807,0", "b,1,0,0,1,1,1,9223372036854775.807,0"]
-  with_tool(() => {
-    expect check_rows(rows).stdout.contains("pallet: 18446744073709551.614 kg\n")
-  })
+  expect check_plan(plan_of(rows)).stdout.contains("pallet: 18446744073709551.614 kg\n")
 }
 
 test "a pile's center is rounded to the nearest mm, and a half to the greater" with scenarios {
   rows = ["base,-2,-1,0,5,3,9,1,9", "top,-3,-9,9,3,11,9,1,9"]
-  with_tool(() => {
-    expect check_rows(rows, "--tipping").stdout
-      .ends_with("Tipping:\n  base tips with its pile of 2 kg, centered at x ~0, y ~-1\n")
-  })
+  expect check_plan(plan_of(rows), "--tipping").stdout
+    .ends_with("Tipping:\n  base tips with its pile of 2 kg, centered at x ~0, y ~-1\n")
 }
 
 test "--tipping passes the three unsafe stacks that README.md warns of" with scenarios {
@@ -238,10 +209,8 @@ test "--tipping passes the three unsafe stacks that README.md warns of" with sce
   ]
 
   rows = each(interlocked, over_eggs, on_corners)
-  with_tool(() => {
-    ended = check_rows(rows.map(row => row[..]), "--tipping")
-    expect ended.exit_code == 0 and ended.stdout.ends_with("Tipping: none\n")
-  })
+  ended = check_plan(plan_of(rows.map(row => row[..])), "--tipping")
+  expect ended.exit_code == 0 and ended.stdout.ends_with("Tipping: none\n")
 }
 
 test "a stop names the lowest carton that would tip by then" with scenarios {
@@ -252,63 +221,52 @@ test "a stop names the lowest carton that would tip by then" with scenarios {
     "right,700,0,4,100,9,1,10,0", "ballast,0,0,11,100,9,1,2,0",
   ]
 
-  with_tool(() => {
-    expect check_rows(rows, "--tipping").stdout
-      .ends_with("stops after step 6\n  left would tip tray\n  right would tip stub\n")
-  })
+  expect check_plan(plan_of(rows), "--tipping").stdout
+    .ends_with("stops after step 6\n  left would tip tray\n  right would tip stub\n")
 }
 
 test "a plan that can't be checked exits with 2" with scenarios {
-  with_tool(() => {
-    expect check_rows(["a,0,0,0,9,9,9,1,1", "b,8,8,8,9,9,9,1,1"])
-      == refusal("a and b take up some of the same space")
-    expect check_rows(["a,0,0,0,9,9,9,1,1", "a,9,0,0,9,9,9,1,1"])
-      == refusal("line 3: there's already a carton called a")
-    expect run_command("--pallet 1x1 missing") == refusal("\"missing\": no such file or folder")
-  })
+  expect check_plan(plan_of(["a,0,0,0,9,9,9,1,1", "b,8,8,8,9,9,9,1,1"]))
+    == refusal("a and b take up some of the same space")
+  expect check_plan(plan_of(["a,0,0,0,9,9,9,1,1", "a,9,0,0,9,9,9,1,1"]))
+    == refusal("line 3: there's already a carton called a")
+  expect run_main("--pallet 1x1 missing") == refusal("\"missing\": no such file or folder")
 }
 
 test "ditto marks in the notes don't hide a carton that would crush another" with scenarios {
-  input = """
+  plan = """
     name,x,y,z,length,width,height,weight,limit,note
     eggs,0,0,0,400,300,200,5,10,keep dry
     rice,400,0,0,400,300,200,20,60,"
     cans,0,0,200,400,300,200,24,120,"
     """
 
-  with_tool(() => {
-    expect run_command("--pallet 1200x800", input: input)
-      == refusal("line 3: a quoted cell runs on over what looks like another row")
-  })
+  expect check_plan(plan)
+    == refusal("line 3: a quoted cell runs on over what looks like another row")
 }
 
 test "ditto marks don't hide a carton after any other kind of line break" with scenarios {
   ending = each("\r", "\u{b}", "\u{c}", "\u{85}", "\u{2028}", "\u{2029}")
-  input = "{noted_header}\na,0,0,0,600,400,300,10,5,\"{ending}b,0,0,300,600,400,300,50,5,\"\n"
-  with_tool(() => {
-    expect run_command("--pallet 1200x800 {each("", "--tipping")}", input: input)
-      == refusal("line 2: a quoted cell runs on over what looks like another row")
-  })
+  plan = "{header},note\na,0,0,0,600,400,300,10,5,\"{ending}b,0,0,300,600,400,300,50,5,\"\n"
+  expect check_plan(plan, each("", "--tipping"))
+    == refusal("line 2: a quoted cell runs on over what looks like another row")
 }
 
 test "a header that took in a carton is refused, even if a later row is as wide" with scenarios {
-  input = """
+  plan = """
     id,name,x,y,z,length,width,height,weight,limit,"note
     1",a,0,0,5,1,1,1,1,1,dry
     2,b,0,0,0,600,400,300,10,5,"
     3",c,0,0,300,600,400,300,50,5,dry
     """
 
-  with_tool(() => {
-    expect run_command("--pallet 1200x800", input: input)
-      == refusal("line 1: the header runs on over what looks like another row")
-  })
+  expect check_plan(plan) == refusal("line 1: the header runs on over what looks like another row")
 }
 
 test "a note may have a line break, and another may list numbers" with scenarios {
   ending = each("\n", "\r", "\u{b}", "\u{c}", "\u{85}", "\u{2028}", "\u{2029}")
-  input = """
-    {noted_header}
+  plan = """
+    {header},note
     a,0,0,0,600,400,300,10,5,"keep{ending}dry"
     b,0,0,300,600,400,300,50,5,"sizes 1,2,3,4,5,6,7,8,9"
 
@@ -330,17 +288,13 @@ test "a note may have a line break, and another may list numbers" with scenarios
 
     """
 
-  with_tool(() => {
-    expect run_command("--pallet 1200x800", input: input) == CommandResult { exit_code: 1, stdout }
-  })
+  expect check_plan(plan) == CommandResult { exit_code: 1, stdout }
 }
 
 test "the pallet needs a length and a width" with scenarios {
   arguments = each("", "--pallet 1200", "--pallet 0x800", "--pallet 1x1000000001")
-  with_tool(() => {
-    ended = run_command(arguments, input: header)
-    expect ended.exit_code == 2 and ended.stdout == "" and ended.stderr.contains("--pallet")
-  })
+  ended = run_main(arguments, plan_of([]))
+  expect ended.exit_code == 2 and ended.stdout == "" and ended.stderr.contains("--pallet")
 }
 
 // The model's weights are a few grams. These factors give them every kind of decimal place, and
@@ -363,10 +317,7 @@ fn check_drawn(cartons: [Carton], options: Str) -> CommandResult {
     "{carton.name},{corner},{size},{carton.weight},{carton.limit}\n"
   })
 
-  run_command(
-    "--pallet {model.deck.right}x{model.deck.front} {options}",
-    input: header + rows.join(""),
-  )
+  check_plan("{header}\n{rows.join("")}", options, "{model.deck.right}x{model.deck.front}")
 }
 
 // A drawn stack may be empty, and then the only right answer is a refusal.
@@ -394,14 +345,12 @@ test "the whole report and the exit code match the model" (
   cartons = drawn_stack(seed, only_sound)
   expected = model_report.lines(cartons, from_back)
     + if contacts { model_report.contact_lines(cartons) } else { [] }
-  with_tool(() => {
-    options = direction(from_back) + if contacts { " --contacts" } else { "" }
-    if is_refused_as_empty(cartons, options) { return }
-    ended = check_drawn(cartons, options)
-    expect ended.stdout.lines().map(line => cells(line).join(" | ")) == expected
-    expect ended.exit_code == if model.is_sound(cartons) { 0 } else { 1 }
-    expect ended.stderr == ""
-  })
+  options = direction(from_back) + if contacts { " --contacts" } else { "" }
+  if is_refused_as_empty(cartons, options) { return }
+  ended = check_drawn(cartons, options)
+  expect ended.stdout.lines().map(line => cells(line).join(" | ")) == expected
+  expect ended.exit_code == if model.is_sound(cartons) { 0 } else { 1 }
+  expect ended.stderr == ""
 }
 
 // Returns the report.
@@ -420,22 +369,18 @@ test "with --tipping, the whole report and the exit code match the model" (
   only_sound: Bool,
   from_back: Bool,
 ) with scenarios {
-  with_tool(() => {
-    cartons = drawn_stack(seed, only_sound)
-    if is_refused_as_empty(cartons, "--tipping --contacts {direction(from_back)}") { return }
-    _ = expect_model_with_tipping(cartons, from_back)
-  })
+  cartons = drawn_stack(seed, only_sound)
+  if is_refused_as_empty(cartons, "--tipping --contacts {direction(from_back)}") { return }
+  _ = expect_model_with_tipping(cartons, from_back)
 }
 
 test "seesaws match the model, and many of them wait or stop" with scenarios {
   set_time_limit(120s)
   from_back = each(false, true)
-  with_tool(() => {
-    reports =
-      List.filled_by(300, seed => expect_model_with_tipping(random_seesaw(u64(seed)), from_back))
-    expect reports.count(report => report.contains(" waits for step ")) >= 100
-    expect reports.count(report => report.contains("loading stops")) >= 20
-  })
+  reports =
+    List.filled_by(300, seed => expect_model_with_tipping(random_seesaw(u64(seed)), from_back))
+  expect reports.count(report => report.contains(" waits for step ")) >= 100
+  expect reports.count(report => report.contains("loading stops")) >= 20
 }
 
 test "with --tipping, a loader can stop at any step, and never has to reach under a carton" (
@@ -443,17 +388,15 @@ test "with --tipping, a loader can stop at any step, and never has to reach unde
   from_back: Bool,
 ) with scenarios {
   cartons = random_seesaw(seed)
-  with_tool(() => {
-    report = check_drawn(cartons, "--tipping {direction(from_back)}").stdout
-    if report.contains("loading stops") { return }
-    order = printed_order(report, cartons)
-    expect order.size == cartons.size and cartons.all(carton => order.has(carton))
-    for step, carton in order {
-      expect not order[..step].any(earlier => is_beneath(carton, earlier))
-      expect passes_every_check(order[..step + 1])
-      expect check_drawn(order[..step + 1], "--tipping {direction(from_back)}").exit_code == 0
-    }
-  })
+  report = check_drawn(cartons, "--tipping {direction(from_back)}").stdout
+  if report.contains("loading stops") { return }
+  order = printed_order(report, cartons)
+  expect order.size == cartons.size and cartons.all(carton => order.has(carton))
+  for step, carton in order {
+    expect not order[..step].any(earlier => is_beneath(carton, earlier))
+    expect passes_every_check(order[..step + 1])
+    expect check_drawn(order[..step + 1], "--tipping {direction(from_back)}").exit_code == 0
+  }
 }
 
 test "--tipping only adds an empty section if nothing tips in the usual order" (
@@ -461,14 +404,12 @@ test "--tipping only adds an empty section if nothing tips in the usual order" (
   from_back: Bool,
 ) with scenarios {
   cartons = random_seesaw(seed)
-  with_tool(() => {
-    usual = check_drawn(cartons, direction(from_back)).stdout
-    order = printed_order(usual, cartons)
-    is_steady = List.filled_by(order.size, step => passes_every_check(order[..step + 1]))
-    expect (check_drawn(cartons, "--tipping {direction(from_back)}").stdout
-        == usual + "\nTipping: none\n")
-      == not is_steady.has(false)
-  })
+  usual = check_drawn(cartons, direction(from_back)).stdout
+  order = printed_order(usual, cartons)
+  is_steady = List.filled_by(order.size, step => passes_every_check(order[..step + 1]))
+  expect (check_drawn(cartons, "--tipping {direction(from_back)}").stdout
+      == usual + "\nTipping: none\n")
+    == not is_steady.has(false)
 }
 
 fn reaches_under(order: [Carton]) -> Bool {
@@ -482,19 +423,17 @@ fn reaches_under(order: [Carton]) -> Bool {
 test "--from-back is a plain sort, except where a loader would have to reach under a carton"
     with scenarios {
   set_time_limit(120s)
-  with_tool(() => {
-    var clashes = 0
-    for seed in 0..300 {
-      cartons = drawn_stack(u64(seed), true)
-      if is_refused_as_empty(cartons, "--from-back") { continue }
-      sorted = model_report.preferred(cartons, true)
-      order = printed_order(check_drawn(cartons, "--from-back").stdout, cartons)
-      expect not reaches_under(order)
-      if reaches_under(sorted) { clashes += 1 } else { expect order == sorted }
-    }
+  var clashes = 0
+  for seed in 0..300 {
+    cartons = drawn_stack(u64(seed), true)
+    if is_refused_as_empty(cartons, "--from-back") { continue }
+    sorted = model_report.preferred(cartons, true)
+    order = printed_order(check_drawn(cartons, "--from-back").stdout, cartons)
+    expect not reaches_under(order)
+    if reaches_under(sorted) { clashes += 1 } else { expect order == sorted }
+  }
 
-    expect 30 <= clashes <= 270
-  })
+  expect 30 <= clashes <= 270
 }
 
 fn printed_order(report: Str, cartons: [Carton]) -> List<Carton> {
@@ -552,43 +491,38 @@ test "the printed loads on the pallet add up to the printed total" (seed: u64, o
   var weight = whole(0)
   for carton in cartons { weight = weight.plus(whole(carton.weight.units)) }
 
-  with_tool(() => {
-    if is_refused_as_empty(cartons, "--contacts") { return }
-    report = check_drawn(cartons, "--contacts").stdout
-    total = summary_load(report, "Total weight")
-    on_pallet = listed_on("the pallet", report)
-    expect shows(total, weight) and not total.starts_with("~")
-    expect shows(summary_load(report, "Load on the pallet"), on_pallet)
-    if report.contains(" rests on nothing\n") {
-      expect shows(summary_load(report, "Resting on nothing"), weight.plus(on_pallet.share(-1, 1)))
-    } else {
-      expect on_pallet.compare(read_load(total)) == 0 and not report.contains("Resting on nothing")
-    }
-  })
+  if is_refused_as_empty(cartons, "--contacts") { return }
+  report = check_drawn(cartons, "--contacts").stdout
+  total = summary_load(report, "Total weight")
+  on_pallet = listed_on("the pallet", report)
+  expect shows(total, weight) and not total.starts_with("~")
+  expect shows(summary_load(report, "Load on the pallet"), on_pallet)
+  if report.contains(" rests on nothing\n") {
+    expect shows(summary_load(report, "Resting on nothing"), weight.plus(on_pallet.share(-1, 1)))
+  } else {
+    expect on_pallet.compare(read_load(total)) == 0 and not report.contains("Resting on nothing")
+  }
 }
 
 test "a loader who follows the printed order can stop at any step" (seed: u64, from_back: Bool)
     with scenarios {
   cartons = drawn_stack(seed, true)
-  with_tool(() => {
-    if is_refused_as_empty(cartons, "--contacts {direction(from_back)}") { return }
-    report = check_drawn(cartons, "--contacts {direction(from_back)}").stdout
-    var loaded = List<Carton>()
-    for row in table_rows(report, "Loading order") {
-      [_, name, _, _, _, carries, limit, rests_on] = row else panic("a step has eight cells")
-      for support in rests_on.split_text(", ") {
-        expect support == "the pallet" or loaded.any(carton => carton.name == support)
-      }
-
-      expect shows(carries, listed_on(name, report))
-      expect read_load(carries).compare(read_load(limit)) <= 0
-      loaded.extend(cartons.filter(carton => carton.name == name))
-      expect check_drawn(loaded, "").exit_code == 0
+  if is_refused_as_empty(cartons, "--contacts {direction(from_back)}") { return }
+  report = check_drawn(cartons, "--contacts {direction(from_back)}").stdout
+  var loaded = List<Carton>()
+  for row in table_rows(report, "Loading order") {
+    [_, name, _, _, _, carries, limit, rests_on] = row else panic("a step has eight cells")
+    for support in rests_on.split_text(", ") {
+      expect support == "the pallet" or loaded.any(carton => carton.name == support)
     }
 
-    expect loaded.sorted_by(carton => carton.name[..])
-      == cartons.sorted_by(carton => carton.name[..])
-  })
+    expect shows(carries, listed_on(name, report))
+    expect read_load(carries).compare(read_load(limit)) <= 0
+    loaded.extend(cartons.filter(carton => carton.name == name))
+    expect check_drawn(loaded, "").exit_code == 0
+  }
+
+  expect loaded.sorted_by(carton => carton.name[..]) == cartons.sorted_by(carton => carton.name[..])
 }
 
 // Returns a report's lines with the steps unnumbered and sorted, so that their order doesn't show.
@@ -601,19 +535,15 @@ fn without_order(report: Str) -> List<Text> {
 test "--from-back changes nothing but the order of the table's rows" (seed: u64, only_sound: Bool)
     with scenarios {
   cartons = drawn_stack(seed, only_sound)
-  with_tool(() => {
-    usual = check_drawn(cartons, "--contacts")
-    from_back = check_drawn(cartons, "--contacts --from-back")
-    expect from_back.exit_code == usual.exit_code
-    expect without_order(from_back.stdout) == without_order(usual.stdout)
-  })
+  usual = check_drawn(cartons, "--contacts")
+  from_back = check_drawn(cartons, "--contacts --from-back")
+  expect from_back.exit_code == usual.exit_code
+  expect without_order(from_back.stdout) == without_order(usual.stdout)
 }
 
 test "with --from-back, the order of a plan's rows doesn't matter" (seed: u64, tipping: Bool)
     with scenarios {
   cartons = random_seesaw(seed)
   options = if tipping { "--from-back --tipping" } else { "--from-back" }
-  with_tool(() => {
-    expect check_drawn(cartons, options) == check_drawn(cartons.reversed(), options)
-  })
+  expect check_drawn(cartons, options) == check_drawn(cartons.reversed(), options)
 }

@@ -1,15 +1,9 @@
-// Whole reports with --tipping, from the real main on a simulated machine.
-import server/scenarios { CommandResult, run_command }
-import ./main
-
-pub fn expect_result(options: Str, input: Str, expected: CommandResult) {
-  scenarios.run(main.main, autostart: false, () => {
-    expect run_command("--pallet 1200x800 {options}", input: input) == expected
-  })
-}
+// Fixed plans and their reports, with --tipping.
+import server/scenarios { CommandResult }
+import ./runner { check_plan }
 
 test "a heavy carton on the overhanging end of a light one tips it" with scenarios {
-  input = """
+  plan = """
     name,x,y,z,length,width,height,weight,limit
     base,0,0,0,400,400,300,10,100
     flat,0,0,300,700,400,100,1,100
@@ -35,11 +29,11 @@ test "a heavy carton on the overhanging end of a light one tips it" with scenari
 
     """
 
-  expect_result("--tipping", input, CommandResult { exit_code: 1, stdout })
+  expect check_plan(plan, "--tipping") == CommandResult { exit_code: 1, stdout }
 }
 
 test "the same stack passes without --tipping" with scenarios {
-  input = """
+  plan = """
     name,x,y,z,length,width,height,weight,limit
     base,0,0,0,400,400,300,10,100
     flat,0,0,300,700,400,100,1,100
@@ -65,12 +59,12 @@ test "the same stack passes without --tipping" with scenarios {
 
     """
 
-  expect_result("", input, CommandResult { stdout })
+  expect check_plan(plan) == CommandResult { stdout }
 }
 
 test "a pile on the very edge tips, but not one just inside or one that weighs nothing"
     with scenarios {
-  input = """
+  plan = """
     name,x,y,z,length,width,height,weight,limit
     a1,0,0,0,400,200,100,50,99
     a2,0,0,100,600,200,100,5,99
@@ -103,11 +97,11 @@ test "a pile on the very edge tips, but not one just inside or one that weighs n
 
     """
 
-  expect_result("--tipping", input, CommandResult { exit_code: 1, stdout })
+  expect check_plan(plan, "--tipping") == CommandResult { exit_code: 1, stdout }
 }
 
 test "a bridge counts only in the pile of a carton that holds all of its legs" with scenarios {
-  input = """
+  plan = """
     name,x,y,z,length,width,height,weight,limit
     tray,-300,0,0,700,301,100,1,99
     leg1,-300,0,100,100,301,100,1,99
@@ -140,11 +134,11 @@ test "a bridge counts only in the pile of a carton that holds all of its legs" w
 
     """
 
-  expect_result("--tipping", input, CommandResult { exit_code: 1, stdout })
+  expect check_plan(plan, "--tipping") == CommandResult { exit_code: 1, stdout }
 }
 
 test "tipping is listed beside other faults, but not for an unsupported carton" with scenarios {
-  input = """
+  plan = """
     name,x,y,z,length,width,height,weight,limit
     base,0,0,0,400,400,300,10,20
     flat,0,0,300,700,400,100,1,100
@@ -177,11 +171,11 @@ test "tipping is listed beside other faults, but not for an unsupported carton" 
 
     """
 
-  expect_result("--tipping", input, CommandResult { exit_code: 1, stdout })
+  expect check_plan(plan, "--tipping") == CommandResult { exit_code: 1, stdout }
 }
 
 test "a carton waits for its counterweight, and the contacts keep the usual order" with scenarios {
-  input = """
+  plan = """
     name,x,y,z,length,width,height,weight,limit
     soap,700,0,350,200,400,200,12,50
     drum,100,0,350,200,400,200,10,50
@@ -219,11 +213,11 @@ test "a carton waits for its counterweight, and the contacts keep the usual orde
 
     """
 
-  expect_result("--tipping --contacts", input, CommandResult { stdout })
+  expect check_plan(plan, "--tipping --contacts") == CommandResult { stdout }
 }
 
 test "loading stops if every ready carton would tip something" with scenarios {
-  input = """
+  plan = """
     name,x,y,z,length,width,height,weight,limit
     post,400,0,0,400,400,300,30,200
     plank,100,0,300,1000,400,50,2,200
@@ -252,11 +246,11 @@ test "loading stops if every ready carton would tip something" with scenarios {
 
     """
 
-  expect_result("--tipping", input, CommandResult { exit_code: 1, stdout })
+  expect check_plan(plan, "--tipping") == CommandResult { exit_code: 1, stdout }
 }
 
 test "a carton isn't ready until what's beneath it is placed, touching or not" with scenarios {
-  input = """
+  plan = """
     name,x,y,z,length,width,height,weight,limit
     post,400,0,0,400,400,300,30,200
     plank,100,0,300,1000,400,50,2,200
@@ -292,5 +286,5 @@ test "a carton isn't ready until what's beneath it is placed, touching or not" w
 
     """
 
-  expect_result("--tipping", input, CommandResult { stdout })
+  expect check_plan(plan, "--tipping") == CommandResult { stdout }
 }

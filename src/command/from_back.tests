@@ -1,9 +1,9 @@
-// Whole reports with --from-back, from the real main on a simulated machine.
+// Fixed plans and their reports, with --from-back.
 import server/scenarios { CommandResult }
-import ./tipping_examples { expect_result }
+import ./runner { check_plan }
 
 test "the back is built to its full height before the front" with scenarios {
-  input = """
+  plan = """
     name,x,y,z,length,width,height,weight,limit
     front-top,0,400,300,600,400,300,6,20
     back-top,0,0,300,600,400,300,5,20
@@ -32,11 +32,11 @@ test "the back is built to its full height before the front" with scenarios {
 
     """
 
-  expect_result("--from-back", input, CommandResult { stdout })
+  expect check_plan(plan, "--from-back") == CommandResult { stdout }
 }
 
 test "the same stack goes a height at a time without --from-back" with scenarios {
-  input = """
+  plan = """
     name,x,y,z,length,width,height,weight,limit
     front-top,0,400,300,600,400,300,6,20
     back-top,0,0,300,600,400,300,5,20
@@ -65,11 +65,11 @@ test "the same stack goes a height at a time without --from-back" with scenarios
 
     """
 
-  expect_result("", input, CommandResult { stdout })
+  expect check_plan(plan) == CommandResult { stdout }
 }
 
 test "a negative y goes first, and only the table's rows move" with scenarios {
-  input = """
+  plan = """
     name,x,y,z,length,width,height,weight,limit
     lid,100,200,400,400,200,100,3,10
     tall,300,200,0,300,400,400,15,60
@@ -108,11 +108,11 @@ test "a negative y goes first, and only the table's rows move" with scenarios {
 
     """
 
-  expect_result("--from-back --contacts", input, CommandResult { stdout })
+  expect check_plan(plan, "--from-back --contacts") == CommandResult { stdout }
 }
 
 test "a stack that fails gets no order, and its faults keep the usual one" with scenarios {
-  input = """
+  plan = """
     name,x,y,z,length,width,height,weight,limit
     eggs,0,400,0,400,400,200,3,4
     milk,0,400,200,400,400,200,12,30
@@ -138,12 +138,12 @@ test "a stack that fails gets no order, and its faults keep the usual one" with 
 
     """
 
-  expect_result("--from-back", input, CommandResult { exit_code: 1, stdout })
+  expect check_plan(plan, "--from-back") == CommandResult { exit_code: 1, stdout }
 }
 
 test "with --tipping, a carton waits only if a later one from the back is placed instead"
     with scenarios {
-  input = """
+  plan = """
     name,x,y,z,length,width,height,weight,limit
     soap,700,0,350,200,400,200,12,50
     drum,100,0,350,200,400,200,10,50
@@ -176,11 +176,11 @@ test "with --tipping, a carton waits only if a later one from the back is placed
 
     """
 
-  expect_result("--from-back --tipping", input, CommandResult { stdout })
+  expect check_plan(plan, "--from-back --tipping") == CommandResult { stdout }
 }
 
 test "where loading stops, the cartons are listed from the back" with scenarios {
-  input = """
+  plan = """
     name,x,y,z,length,width,height,weight,limit
     post,400,0,0,400,400,300,30,200
     plank,0,0,300,1200,400,50,2,200
@@ -209,5 +209,5 @@ test "where loading stops, the cartons are listed from the back" with scenarios 
 
     """
 
-  expect_result("--from-back --tipping", input, CommandResult { exit_code: 1, stdout })
+  expect check_plan(plan, "--from-back --tipping") == CommandResult { exit_code: 1, stdout }
 }
