@@ -1,6 +1,6 @@
 // Fixed plans and their reports, with --tipping.
 import server/scenarios { CommandResult }
-import ./runner { check_plan }
+import ./runner { check_plan, plan_of }
 
 test "a heavy carton on the overhanging end of a light one tips it" with scenarios {
   plan = """
@@ -287,4 +287,42 @@ test "a carton isn't ready until what's beneath it is placed, touching or not" w
     """
 
   expect check_plan(plan, "--tipping") == CommandResult { stdout }
+}
+
+test "a stop names the lowest carton that would tip by then" with scenarios {
+  // Until the ballast is placed, left would tip only the stub and the plank.
+  rows = [
+    "post,500,0,0,200,9,1,99,99", "tray,0,0,1,1200,9,1,10,99", "stand,0,0,2,100,9,9,0,99",
+    "stub,550,0,2,100,9,1,0,99", "plank,400,0,3,400,9,1,1,99", "left,400,0,4,100,9,1,10,0",
+    "right,700,0,4,100,9,1,10,0", "ballast,0,0,11,100,9,1,2,0",
+  ]
+
+  expect check_plan(plan_of(rows), "--tipping").stdout
+    .ends_with("stops after step 6\n  left would tip tray\n  right would tip stub\n")
+}
+
+test "a pile's center is rounded to the nearest mm, and a half to the greater" with scenarios {
+  rows = ["base,-2,-1,0,5,3,9,1,9", "top,-3,-9,9,3,11,9,1,9"]
+  expect check_plan(plan_of(rows), "--tipping").stdout
+    .ends_with("Tipping:\n  base tips with its pile of 2 kg, centered at x ~0, y ~-1\n")
+}
+
+test "--tipping passes the three unsafe stacks that README.md warns of" with scenarios {
+  interlocked: List<Text> = [
+    "a,0,0,0,400,400,300,10,200", "b,0,400,0,400,400,300,10,200", "left,0,0,300,250,800,100,1,200",
+    "right,250,0,300,250,800,100,1,200", "c,200,0,400,540,400,100,1,200",
+    "d,200,400,400,540,400,100,1,200", "heavy,540,0,500,200,800,200,100,0",
+  ]
+  over_eggs: List<Text> = [
+    "drum,0,0,0,600,400,300,20,200", "eggs,1100,0,0,100,400,300,2,20",
+    "board,0,0,300,1200,400,20,2,200", "heavy,1100,0,320,100,400,200,100,0",
+  ]
+  on_corners: List<Text> = [
+    "a,0,0,0,210,110,300,5,100", "b,790,690,0,210,110,300,5,100",
+    "top,200,100,300,600,600,300,40,0",
+  ]
+
+  rows = each(interlocked, over_eggs, on_corners)
+  ended = check_plan(plan_of(rows.map(row => row[..])), "--tipping")
+  expect ended.exit_code == 0 and ended.stdout.ends_with("Tipping: none\n")
 }
