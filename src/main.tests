@@ -1,5 +1,6 @@
 // These tests run the real main on a simulated machine.
 import big { Integer }
+import random
 import server/scenarios { CommandResult }
 import ./carton { Carton, Kilograms }
 import ./command/runner { check_plan, header, refusal }
@@ -7,19 +8,33 @@ import ./model { Grams, whole }
 import ./model_report
 import ./model_tipping { is_beneath, passes_every_check, random_seesaw }
 
-// The model's weights are a few grams. These factors give them every kind of decimal place, and
-// totals that are too large for 64 bits.
+data Flags { tipping: Bool = false, from_back: Bool = false, contacts: Bool = false }
+
+fn Flags.options(self) -> Text {
+  var options = List<Text>()
+  if @tipping { options.push("--tipping") }
+  if @from_back { options.push("--from-back") }
+  if @contacts { options.push("--contacts") }
+  options.join(" ")
+}
+
+// Returns at least one carton, since an empty stack gets no report.
 fn drawn_stack(seed: u64, only_sound: Bool) -> List<Carton> {
+  var rng = random.new(seed), cartons = model.random_stack(seed, only_sound)
+  while cartons.is_empty() { cartons = model.random_stack(rng.next(), only_sound) }
+
+  // The model's weights are a few grams. These factors give them every kind of decimal place, and
+  // totals that are too large for 64 bits.
   factors = [1, 10, 37, 250, 1000, 1001, 600_000_000_000_000_001]
   factor = factors[Int(seed % 7)]
-  model.random_stack(seed, only_sound).map(carton => Carton {
+  cartons.map(carton => Carton {
     ..carton,
     weight: Kilograms.units(carton.weight.units * factor),
     limit: Kilograms.units(carton.limit.units * factor),
   })
 }
 
-fn check_drawn(cartons: [Carton], options: Str) -> CommandResult {
+fn check_drawn(cartons: [Carton], flags: Flags = Flags {}) -> CommandResult {
   rows = cartons.map(carton => {
     base = carton.footprint
     corner = "{base.left},{base.back},{carton.bottom}"
@@ -27,23 +42,39 @@ fn check_drawn(cartons: [Carton], options: Str) -> CommandResult {
     "{carton.name},{corner},{size},{carton.weight},{carton.limit}\n"
   })
 
-  check_plan("{header}\n{rows.join("")}", options, "{model.deck.right}x{model.deck.front}")
+  check_plan("{header}\n{rows.join("")}", flags.options(), "{model.deck.right}x{model.deck.front}")
 }
 
-// A drawn stack may be empty, and then the only right answer is a refusal.
-fn is_refused_as_empty(cartons: [Carton], options: Str) -> Bool {
-  if not cartons.is_empty() { return false }
-  expect check_drawn(cartons, options) == refusal("the plan has no cartons")
-  true
-}
+test "an empty stack is refused, whatever the options" with scenarios {
+  flags = Flags {
+    tipping: each(false, true),
+    from_back: each(false, true),
+    contacts: each(false, true),
+  }
 
-fn direction(from_back: Bool) -> Str {
-  if from_back { "--from-back" } else { "" }
+  expect check_drawn([], flags) == refusal("the plan has no cartons")
 }
 
 // A table's columns are two or more spaces apart.
 fn cells(line: Str) -> List<Text> {
   line.split_text("  ").map(cell => "{cell.trim()}").filter(cell => not cell.is_empty())
+}
+
+// Runs the command, compares all that it does with the model, and returns its report.
+fn expect_model(cartons: [Carton], flags: Flags) -> Text {
+  var expected = if flags.tipping {
+    model_report.lines_with_tipping(cartons, flags.from_back)
+  } else {
+    model_report.lines(cartons, flags.from_back)
+  }
+
+  if flags.contacts { expected += model_report.contact_lines(cartons) }
+
+  ended = check_drawn(cartons, flags)
+  expect ended.stdout.lines().map(line => cells(line).join(" | ")) == expected
+  expect ended.exit_code == if expected[0].starts_with("PASS") { 0 } else { 1 }
+  expect ended.stderr == ""
+  ended.stdout
 }
 
 test "the whole report and the exit code match the model" (
@@ -52,26 +83,7 @@ test "the whole report and the exit code match the model" (
   contacts: Bool,
   from_back: Bool,
 ) with scenarios {
-  cartons = drawn_stack(seed, only_sound)
-  expected = model_report.lines(cartons, from_back)
-    + if contacts { model_report.contact_lines(cartons) } else { [] }
-  options = direction(from_back) + if contacts { " --contacts" } else { "" }
-  if is_refused_as_empty(cartons, options) { return }
-  ended = check_drawn(cartons, options)
-  expect ended.stdout.lines().map(line => cells(line).join(" | ")) == expected
-  expect ended.exit_code == if model.is_sound(cartons) { 0 } else { 1 }
-  expect ended.stderr == ""
-}
-
-// Returns the report.
-fn expect_model_with_tipping(cartons: [Carton], from_back: Bool) -> Text {
-  expected =
-    model_report.lines_with_tipping(cartons, from_back) + model_report.contact_lines(cartons)
-  ended = check_drawn(cartons, "--tipping --contacts {direction(from_back)}")
-  expect ended.stdout.lines().map(line => cells(line).join(" | ")) == expected
-  expect ended.exit_code == if expected[0].starts_with("PASS") { 0 } else { 1 }
-  expect ended.stderr == ""
-  ended.stdout
+  _ = expect_model(drawn_stack(seed, only_sound), Flags { from_back, contacts })
 }
 
 test "with --tipping, the whole report and the exit code match the model" (
@@ -80,15 +92,13 @@ test "with --tipping, the whole report and the exit code match the model" (
   from_back: Bool,
 ) with scenarios {
   cartons = drawn_stack(seed, only_sound)
-  if is_refused_as_empty(cartons, "--tipping --contacts {direction(from_back)}") { return }
-  _ = expect_model_with_tipping(cartons, from_back)
+  _ = expect_model(cartons, Flags { tipping: true, from_back, contacts: true })
 }
 
 test "seesaws match the model, and many of them wait or stop" with scenarios {
   set_time_limit(120s)
-  from_back = each(false, true)
-  reports =
-    List.filled_by(300, seed => expect_model_with_tipping(random_seesaw(u64(seed)), from_back))
+  flags = Flags { tipping: true, from_back: each(false, true), contacts: true }
+  reports = List.filled_by(300, seed => expect_model(random_seesaw(u64(seed)), flags))
   expect reports.count(report => report.contains(" waits for step ")) >= 100
   expect reports.count(report => report.contains("loading stops")) >= 20
 }
@@ -98,14 +108,14 @@ test "with --tipping, a loader can stop at any step, and never has to reach unde
   from_back: Bool,
 ) with scenarios {
   cartons = random_seesaw(seed)
-  report = check_drawn(cartons, "--tipping {direction(from_back)}").stdout
+  report = check_drawn(cartons, Flags { tipping: true, from_back }).stdout
   if report.contains("loading stops") { return }
   order = printed_order(report, cartons)
   expect order.size == cartons.size and cartons.all(carton => order.has(carton))
   for step, carton in order {
     expect not order[..step].any(earlier => is_beneath(carton, earlier))
     expect passes_every_check(order[..step + 1])
-    expect check_drawn(order[..step + 1], "--tipping {direction(from_back)}").exit_code == 0
+    expect check_drawn(order[..step + 1], Flags { tipping: true, from_back }).exit_code == 0
   }
 }
 
@@ -114,10 +124,10 @@ test "--tipping only adds an empty section if nothing tips in the usual order" (
   from_back: Bool,
 ) with scenarios {
   cartons = random_seesaw(seed)
-  usual = check_drawn(cartons, direction(from_back)).stdout
+  usual = check_drawn(cartons, Flags { from_back }).stdout
   order = printed_order(usual, cartons)
   is_steady = List.filled_by(order.size, step => passes_every_check(order[..step + 1]))
-  expect (check_drawn(cartons, "--tipping {direction(from_back)}").stdout
+  expect (check_drawn(cartons, Flags { tipping: true, from_back }).stdout
       == usual + "\nTipping: none\n")
     == not is_steady.has(false)
 }
@@ -136,9 +146,8 @@ test "--from-back is a plain sort, except where a loader would have to reach und
   var clashes = 0
   for seed in 0..300 {
     cartons = drawn_stack(u64(seed), true)
-    if is_refused_as_empty(cartons, "--from-back") { continue }
     sorted = model_report.preferred(cartons, true)
-    order = printed_order(check_drawn(cartons, "--from-back").stdout, cartons)
+    order = printed_order(check_drawn(cartons, Flags { from_back: true }).stdout, cartons)
     expect not reaches_under(order)
     if reaches_under(sorted) { clashes += 1 } else { expect order == sorted }
   }
@@ -201,8 +210,7 @@ test "the printed loads on the pallet add up to the printed total" (seed: u64, o
   var weight = whole(0)
   for carton in cartons { weight = weight.plus(whole(carton.weight.units)) }
 
-  if is_refused_as_empty(cartons, "--contacts") { return }
-  report = check_drawn(cartons, "--contacts").stdout
+  report = check_drawn(cartons, Flags { contacts: true }).stdout
   total = summary_load(report, "Total weight")
   on_pallet = listed_on("the pallet", report)
   expect shows(total, weight) and not total.starts_with("~")
@@ -217,8 +225,7 @@ test "the printed loads on the pallet add up to the printed total" (seed: u64, o
 test "a loader who follows the printed order can stop at any step" (seed: u64, from_back: Bool)
     with scenarios {
   cartons = drawn_stack(seed, true)
-  if is_refused_as_empty(cartons, "--contacts {direction(from_back)}") { return }
-  report = check_drawn(cartons, "--contacts {direction(from_back)}").stdout
+  report = check_drawn(cartons, Flags { from_back, contacts: true }).stdout
   var loaded = List<Carton>()
   for row in table_rows(report, "Loading order") {
     [_, name, _, _, _, carries, limit, rests_on] = row else panic("a step has eight cells")
@@ -229,7 +236,7 @@ test "a loader who follows the printed order can stop at any step" (seed: u64, f
     expect shows(carries, listed_on(name, report))
     expect read_load(carries).compare(read_load(limit)) <= 0
     loaded.extend(cartons.filter(carton => carton.name == name))
-    expect check_drawn(loaded, "").exit_code == 0
+    expect check_drawn(loaded).exit_code == 0
   }
 
   expect loaded.sorted_by(carton => carton.name[..]) == cartons.sorted_by(carton => carton.name[..])
@@ -245,8 +252,8 @@ fn without_order(report: Str) -> List<Text> {
 test "--from-back changes nothing but the order of the table's rows" (seed: u64, only_sound: Bool)
     with scenarios {
   cartons = drawn_stack(seed, only_sound)
-  usual = check_drawn(cartons, "--contacts")
-  from_back = check_drawn(cartons, "--contacts --from-back")
+  usual = check_drawn(cartons, Flags { contacts: true })
+  from_back = check_drawn(cartons, Flags { from_back: true, contacts: true })
   expect from_back.exit_code == usual.exit_code
   expect without_order(from_back.stdout) == without_order(usual.stdout)
 }
@@ -254,6 +261,6 @@ test "--from-back changes nothing but the order of the table's rows" (seed: u64,
 test "with --from-back, the order of a plan's rows doesn't matter" (seed: u64, tipping: Bool)
     with scenarios {
   cartons = random_seesaw(seed)
-  options = if tipping { "--from-back --tipping" } else { "--from-back" }
-  expect check_drawn(cartons, options) == check_drawn(cartons.reversed(), options)
+  flags = Flags { tipping, from_back: true }
+  expect check_drawn(cartons, flags) == check_drawn(cartons.reversed(), flags)
 }
