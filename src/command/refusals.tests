@@ -1,5 +1,6 @@
 // Plans and command lines that get no report. src/plan.tests has more mistakes in a plan.
 import server/scenarios
+import ./drawn_stacks { Flags, check_drawn }
 import ./runner { check_plan, header, plan_of, refusal, run_main }
 
 test "the pallet needs a length and a width" with scenarios {
@@ -56,4 +57,14 @@ test "a header that took in a carton is refused, even if a later row is as wide"
     """
 
   expect check_plan(plan) == refusal("line 1: the header runs on over what looks like another row")
+}
+
+test "an empty stack is refused, whatever the options" with scenarios {
+  flags = Flags {
+    tipping: each(false, true),
+    from_back: each(false, true),
+    contacts: each(false, true),
+  }
+
+  expect check_drawn([], flags) == refusal("the plan has no cartons")
 }
