@@ -211,3 +211,35 @@ test "where loading stops, the cartons are listed from the back" with scenarios 
 
   expect check_plan(plan, "--from-back --tipping") == CommandResult { exit_code: 1, stdout }
 }
+
+test "a lid that reaches further back than its box is put off" with scenarios {
+  plan = """
+    name,x,y,z,length,width,height,weight,limit
+    lid,0,0,200,400,400,50,1,0
+    box,0,20,0,400,400,200,8,40
+    behind,400,10,0,300,300,200,6,40
+    level,800,20,0,300,300,200,5,40
+    """
+  stdout = """
+    PASS: 4 cartons
+    Total weight: 20 kg
+    Load on the pallet: 20 kg
+
+    Loading order (mm, kg):
+      step  carton    x   y    z  carries  limit  rests on
+         1  behind  400  10    0        0     40  the pallet
+         2  box       0  20    0        1     40  the pallet
+         3  lid       0   0  200        0      0  box
+         4  level   800  20    0        0     40  the pallet
+
+    Overhangs:
+      lid overhangs its support by 20 mm at the back
+
+    Overloaded: none
+
+    Unsupported: none
+
+    """
+
+  expect check_plan(plan, "--from-back") == CommandResult { stdout }
+}

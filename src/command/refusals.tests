@@ -68,3 +68,26 @@ test "an empty stack is refused, whatever the options" with scenarios {
 
   expect check_drawn([], flags) == refusal("the plan has no cartons")
 }
+
+test "a doubled header is reported before an overlap, but after a bad cell" with scenarios {
+  plan = """
+    id,name,x,y,z,length,width,height,weight,limit,"note
+    1",a,0,0,5,1,1,1,1,1,dry
+    2,b,0,0,0,600,400,300,10,5,"
+    3",c,0,0,300,600,400,300,50,5,dry
+    4,d,599,0,0,600,400,300,10,5,"
+    5",e,0,400,0,600,400,300,5,5,dry
+
+    """
+
+  expect check_plan(plan) == refusal("line 1: the header runs on over what looks like another row")
+  expect check_plan(plan.replace("599,0,0,600,400,300,10", "600,0,0,600,400,300,10kg"))
+    == refusal("line 5: weight must be kilograms, 0 or more, with at most 3 decimal places")
+}
+
+test "an overlap of 1 mm is refused, but a later row's mistake is reported first" with scenarios {
+  plan = "{header}\na,0,0,0,400,400,200,10,50\nb,0,0,199,400,400,200,10,50\n"
+  expect check_plan(plan) == refusal("a and b take up some of the same space")
+  expect check_plan("{plan}A,800,0,0,400,400,200,10,50\n")
+    == refusal("line 4: there's already a carton called A")
+}

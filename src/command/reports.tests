@@ -1,6 +1,6 @@
 // Fixed plans and their reports, in the usual order and without --tipping.
 import server/scenarios { CommandResult }
-import ./runner { check_plan, header, plan_of }
+import ./runner { check_plan, header, plan_of, run_main }
 
 test "a sound stack gets a loading order" with scenarios {
   rows = [
@@ -196,4 +196,70 @@ test "a note may have a line break, and another may list numbers" with scenarios
     """
 
   expect check_plan(plan) == CommandResult { exit_code: 1, stdout }
+}
+
+test "--contacts lists a failing stack's contacts, even on a floating carton" with scenarios {
+  plan = """
+    name,x,y,z,length,width,height,weight,limit
+    a,0,0,0,400,400,200,10,3
+    half,200,0,200,400,200,100,3,9
+    edge,0,400,200,400,200,100,2,9
+    rider,0,400,300,400,200,100,1,0
+    """
+  stdout = """
+    FAIL: 4 cartons
+    Total weight: 16 kg
+    Load on the pallet: 13 kg
+    Resting on nothing: 3 kg
+
+    Loading order: none, since the stack fails
+
+    Overhangs:
+      half overhangs its support by 200 mm at the right
+
+    Overloaded: none
+
+    Unsupported:
+      half has its center on or past the edge of its support (a)
+      edge rests on nothing
+
+    Contacts (mm, kg):
+      carton  rests on      x    y  length  width  load
+      a       the pallet    0    0     400    400  13
+      half    a           200    0     200    200  3
+      rider   edge          0  400     400    200  1
+
+    """
+
+  expect check_plan(plan, "--contacts") == CommandResult { exit_code: 1, stdout }
+}
+
+test "a plan is read from a file as a spreadsheet saves it" with scenarios {
+  plan = "\u{feff}Limit,Weight,Note,Name,X,Y,Z,Length,Width,Height\r\n"
+    + "5, 2.5 ,\"keep dry, this way up\",tea,300,0,300,600,400,150\r\n"
+    + ",,,,,,,,,\r\n"
+    + "120,24,, \"cans\" ,0,0,0,500,400,300\r\n"
+    + "60,20,,rice,500,0,0,520,400,300\r\n"
+  stdout = """
+    PASS: 3 cartons
+    Total weight: 46.5 kg
+    Load on the pallet: 46.5 kg
+
+    Loading order (mm, kg):
+      step  carton    x  y    z  carries  limit  rests on
+         1  cans      0  0    0   ~0.834    120  the pallet
+         2  rice    500  0    0   ~1.667     60  the pallet
+         3  tea     300  0  300        0      5  cans, rice
+
+    Overhangs:
+      rice overhangs the pallet by 20 mm at the right
+
+    Overloaded: none
+
+    Unsupported: none
+
+    """
+
+  expect run_main("--pallet 1000x600 plan.csv", files: [("plan.csv", plan.bytes)])
+    == CommandResult { stdout }
 }

@@ -326,3 +326,34 @@ test "--tipping passes the three unsafe stacks that README.md warns of" with sce
   ended = check_plan(plan_of(rows.map(row => row[..])), "--tipping")
   expect ended.exit_code == 0 and ended.stdout.ends_with("Tipping: none\n")
 }
+
+test "a carton that's held at two opposite corners tips neither support" with scenarios {
+  plan = """
+    name,x,y,z,length,width,height,weight,limit
+    a,0,0,0,210,110,300,5,100
+    b,790,690,0,210,110,300,5,100
+    top,200,100,300,600,600,300,40,0
+    """
+  stdout = """
+    PASS: 3 cartons
+    Total weight: 50 kg
+    Load on the pallet: 50 kg
+
+    Loading order (mm, kg):
+      step  carton    x    y    z  carries  limit  rests on
+         1  a         0    0    0       20    100  the pallet
+         2  b       790  690    0       20    100  the pallet
+         3  top     200  100  300        0      0  a, b
+
+    Overhangs: none
+
+    Overloaded: none
+
+    Unsupported: none
+
+    Tipping: none
+
+    """
+
+  expect check_plan(plan, "--tipping") == CommandResult { stdout }
+}
