@@ -70,7 +70,7 @@ further out at every layer can pass them and still topple. So can one with a hea
 overhang, even partway through the printed order.
 
 **Use `--tipping` for real loads, but even then a PASS doesn't show that a stack is safe.** Check these
-three things yourself. REVIEWS.md has the rows for each example.
+three things yourself.
 - **An interlocked stack can topple.** Where every upper carton rests on two or more others, `--tipping`
   may check nothing more, so **`Tipping: none` doesn't show that an interlocked stack stands.** One
   passes whose center of weight is 160 mm past its base.
@@ -80,6 +80,12 @@ three things yourself. REVIEWS.md has the rows for each example.
 - **A carton can be held by almost nothing.** A contact counts however small it is, and a gap between
   supports isn't listed as an overhang. A 40 kg carton that's held only by 10 by 10 mm at two opposite
   corners passes with no remark.
+
+These commands show all three stacks passing:
+
+    out/stackcheck --pallet 1200x800 --tipping examples/unsafe_interlocked.csv
+    out/stackcheck --pallet 1200x800 --tipping examples/unsafe_crushed_eggs.csv
+    out/stackcheck --pallet 1200x800 --tipping examples/unsafe_two_corners.csv
 
 ## Loading from the back
     out/stackcheck --pallet 1200x800 --from-back examples/bay.csv
@@ -91,7 +97,8 @@ bottom up, then from left to right. Whichever you choose is the **preferred orde
 Cartons are lowered from above, so one is **ready** once every carton beneath it is placed, touching
 or not. Each step places the first carton in that order that's ready. So **a carton that reaches
 further back than one beneath it is put off** until that one is placed: a lid at `y` 0 comes after the
-box at `y` 20 that holds it up. The lower carton keeps its own turn.
+box at `y` 20 that holds it up. The lower carton keeps its own turn. A carton that's put off may have
+to be lowered behind a taller one that's already there, and the report doesn't warn of that.
 
 ## Tipping
     out/stackcheck --pallet 1200x800 --tipping examples/seesaw.csv

@@ -307,23 +307,12 @@ test "a pile's center is rounded to the nearest mm, and a half to the greater" w
     .ends_with("Tipping:\n  base tips with its pile of 2 kg, centered at x ~0, y ~-1\n")
 }
 
-test "--tipping passes the three unsafe stacks that README.md warns of" with scenarios {
-  interlocked: List<Text> = [
-    "a,0,0,0,400,400,300,10,200", "b,0,400,0,400,400,300,10,200", "left,0,0,300,250,800,100,1,200",
-    "right,250,0,300,250,800,100,1,200", "c,200,0,400,540,400,100,1,200",
-    "d,200,400,400,540,400,100,1,200", "heavy,540,0,500,200,800,200,100,0",
-  ]
-  over_eggs: List<Text> = [
-    "drum,0,0,0,600,400,300,20,200", "eggs,1100,0,0,100,400,300,2,20",
-    "board,0,0,300,1200,400,20,2,200", "heavy,1100,0,320,100,400,200,100,0",
-  ]
-  on_corners: List<Text> = [
-    "a,0,0,0,210,110,300,5,100", "b,790,690,0,210,110,300,5,100",
-    "top,200,100,300,600,600,300,40,0",
-  ]
+const interlocked: Str = embed "../../examples/unsafe_interlocked.csv"
+const crushed_eggs: Str = embed "../../examples/unsafe_crushed_eggs.csv"
+const two_corners: Str = embed "../../examples/unsafe_two_corners.csv"
 
-  rows = each(interlocked, over_eggs, on_corners)
-  ended = check_plan(plan_of(rows.map(row => row[..])), "--tipping")
+test "--tipping passes the three unsafe stacks that README.md warns of" with scenarios {
+  ended = check_plan(each(interlocked, crushed_eggs, two_corners), "--tipping")
   expect ended.exit_code == 0 and ended.stdout.ends_with("Tipping: none\n")
 }
 
