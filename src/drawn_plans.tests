@@ -3,7 +3,8 @@
 import random { Rng }
 import ./carton { Carton, Kilograms }
 import ./geometry { Rect }
-import ./plan { InvalidPlan, NoCartons, read_cartons }
+import ./plan { NoCartons, read_cartons }
+import ./plan_row { InvalidPlan }
 
 const far = 1_000_000_000
 const headings: List<Text> = ["name", "x", "y", "z", "length", "width", "height", "weight", "limit"]

@@ -5,7 +5,8 @@ import system
 import ./geometry { Rect, max_distance }
 import ./inspection { inspect, inspect_with_tipping }
 import ./order { Preference }
-import ./plan { InvalidPlan, NoCartons }
+import ./plan { NoCartons }
+import ./plan_row { InvalidPlan }
 import ./report
 import ./stack { Collision, arrange }
 

@@ -1,15 +1,8 @@
 // Reads a planner's CSV file, which has a row for each carton.
 import csv
 import unicode
-import ./carton { Carton, Kilograms, Weight }
-import ./geometry { Rect, max_distance }
-
-type Column = name | x | y | z | length | width | height | weight | limit
-
-// The headings are trimmed and in lower case, and the cells are as they were written.
-data Row { line: Int, headings: [Text], cells: [Text] }
-
-pub data InvalidPlan { line: Int, reason: Text }
+import ./carton { Carton }
+import ./plan_row { Column, InvalidPlan, Row, describes_a_carton, invalid, read_carton }
 
 // Nobody needs an empty pallet checked, so the cartons were probably there and weren't read.
 pub data NoCartons {}
@@ -58,7 +51,7 @@ fn read_rows(text: Str) -> List<Carton> {
 
     row = Row { line: rows.line, headings, cells: rows.row }
     if is_doubled and has_spare_carton(row) { hides_a_carton = true }
-    if Column.all.all(column => cell(row, column).is_blank()) { continue }
+    if not describes_a_carton(row) { continue }
 
     carton = read_carton(row)
     if not names.add(unicode.name_key(carton.name)) {
@@ -150,73 +143,3 @@ fn read_headings(edit rows: csv.Reader) -> List<Text> {
 
   headings
 }
-
-fn read_carton(row: Row) -> Carton {
-  // Each field is exactly what its own cell says.
-  claim if succeeds {
-    result.name == cell(row, :name)
-      and parsed_int(cell(row, :x)) == result.footprint.left
-      and parsed_int(cell(row, :y)) == result.footprint.back
-      and parsed_int(cell(row, :z)) == result.bottom
-      and parsed_int(cell(row, :length)) == result.footprint.right - result.footprint.left
-      and parsed_int(cell(row, :width)) == result.footprint.front - result.footprint.back
-      and parsed_int(cell(row, :height)) == result.top - result.bottom
-      and Kilograms.read(cell(row, :weight)) == result.weight
-      and Kilograms.read(cell(row, :limit)) == result.limit
-  }
-
-  name = read_name(row)
-  (left, right) = read_span(row, :x, :length, -max_distance)
-  (back, front) = read_span(row, :y, :width, -max_distance)
-  (bottom, top) = read_span(row, :z, :height, 0)
-  weight = read_weight(row, :weight)
-  limit = read_weight(row, :limit)
-  Carton { name, footprint: Rect { left, right, back, front }, bottom, top, weight, limit }
-}
-
-fn read_name(row: Row) -> Text {
-  name = cell(row, :name)
-  if name.is_blank() or name.chars.any(c => c.is_unsafe_to_print()) {
-    fail invalid(row, "name can't be blank or have control characters")
-  }
-
-  name
-}
-
-// Returns where a carton starts and ends along one axis.
-fn read_span(row: Row, position: Column, size: Column, lowest: Int) -> (Int, Int) {
-  start = read_millimeters(row, position, lowest)
-  end = start + read_millimeters(row, size, 1)
-  if end > max_distance {
-    fail invalid(row, "{position.name} plus {size.name} can't be more than {max_distance}")
-  }
-
-  (start, end)
-}
-
-fn read_millimeters(row: Row, column: Column, lowest: Int) -> Int {
-  if cell(row, column).to_int() is some(n) and lowest <= n <= max_distance { return n }
-  fail invalid(row, "{column.name} must be whole millimeters, from {lowest} to {max_distance}")
-}
-
-fn read_weight(row: Row, column: Column) -> Weight {
-  text = cell(row, column)
-  if Kilograms.read(text) is some(weight) and weight >= 0 { return weight }
-  if text.to_float() is some(roughly) and roughly * 1000.0 >= F64(Int.max_value()) {
-    fail invalid(row, "{column.name} is too large")
-  }
-
-  fail invalid(row, "{column.name} must be kilograms, 0 or more, with at most 3 decimal places")
-}
-
-fn cell(row: Row, column: Column) -> Str {
-  claim any at, heading in row.headings {
-    heading == column.name and at < row.cells.size and result == unicode.trim(row.cells[at])
-  }
-
-  at = row.headings.find_where(heading => heading == column.name)
-    else panic("the header has every column")
-  unicode.trim(row.cells[at])
-}
-
-fn invalid(row: Row, reason: Str) -> InvalidPlan { InvalidPlan { line: row.line, reason } }

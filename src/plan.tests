@@ -1,3 +1,5 @@
+import ./geometry
+
 const header = "name,x,y,z,length,width,height,weight,limit\n"
 
 fn refusal(text: [u8]) -> Text {
@@ -17,7 +19,7 @@ test "columns are found by name, whatever their order, case and spaces" {
     "Limit, Weight,note,height,width,length,z,y,x,NAME\r\n,,,,,,,,,\r\n80, 7.25,,60,50,40,3,2,-1, tea",
   )
 
-  footprint = Rect { left: -1, right: 39, back: 2, front: 52 }
+  footprint = geometry.Rect { left: -1, right: 39, back: 2, front: 52 }
   expect read_cartons(text)
     == [Carton { name: "tea", footprint, bottom: 3, top: 63, weight: 7.25, limit: 80 }]
 }
