@@ -1,4 +1,4 @@
-import ./geometry
+import ./geometry { Rect }
 
 const header = "name,x,y,z,length,width,height,weight,limit\n"
 
@@ -19,7 +19,7 @@ test "columns are found by name, whatever their order, case and spaces" {
     "Limit, Weight,note,height,width,length,z,y,x,NAME\r\n,,,,,,,,,\r\n80, 7.25,,60,50,40,3,2,-1, tea",
   )
 
-  footprint = geometry.Rect { left: -1, right: 39, back: 2, front: 52 }
+  footprint = Rect { left: -1, right: 39, back: 2, front: 52 }
   expect read_cartons(text)
     == [Carton { name: "tea", footprint, bottom: 3, top: 63, weight: 7.25, limit: 80 }]
 }
@@ -73,6 +73,17 @@ test "a wide spreadsheet may have wrapped headings, unnamed columns, long notes 
   )
 
   expect reads_as_tea("{others},{header}{cells},{tea}")
+}
+
+test "a real heading of two lines may be refused, until its line break is taken out" {
+  blank = each("", ",,\n", "\"\n\"{",".repeat(20)}\n")
+  text = "\"ship\nto\",6,8,10,12,14,a,b,{header}{blank}Acme,1,2,3,4,5,,,{tea}"
+  expect refusal(text) == "1: the header runs on over what looks like another row"
+  expect reads_as_tea(text.replace("ship\nto", "ship to"))
+
+  // With no numbers among the headings, it takes a row that looks like two, and a blank one
+  // doesn't.
+  expect reads_as_tea(text.replace("6,8,10,12,14", ",,,,"))
 }
 
 test "two pairs of quotes can't splice two rows into one carton" {
