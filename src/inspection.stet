@@ -2,18 +2,19 @@
 import ./balance
 import ./carton { Carton }
 import ./geometry { Rect }
-import ./loading {
-  Loading, choose_order, complete_order_is_safe, finished_stack_is_steady, is_always_steady,
-  is_safe, steady_order_is_kept,
-}
-import ./loads { Loads, is_shared_by_area, partial_loads_are_lighter, share_weight }
+import ./loading_order { Preference, is_buildable, ready_steps_are_buildable }
 import ./mass { Mass }
-import ./order { Preference, is_buildable, is_plain_order, plain_order, ready_steps_are_buildable }
 import ./piles { Piles, pile_mass, tips }
+import ./ready_order { choose_ready_order, is_ready_order }
 import ./stack {
   Placement, arrange, has_all_supports, has_carton, is_arranged_as_a_part, is_built_upward,
   is_part_of, partial_plan_is_a_prefix, positions_in, renumbered, usual_order,
 }
+import ./tipping_order {
+  Loading, choose_tipping_order, complete_order_is_safe, finished_stack_is_steady, is_always_steady,
+  is_safe, steady_order_is_kept,
+}
+import ./weight_sharing { Loads, is_shared_by_area, partial_loads_are_lighter, share_weight }
 
 part proofs/inspection
 
@@ -126,35 +127,37 @@ pub fn inspect_with_tipping(stack: [Placement], preference: Preference) -> Inspe
 
   // If nothing tips at any step of the order that's given without this check, a stack still passes,
   // in that order.
-  claim every plain: [Size] {
+  claim every ready_order: [Size] {
     if inspect(stack).passes()
-        and is_plain_order(stack, preference, plain)
-        and is_always_steady(stack, plain) {
-      result.passes() and result.tipping is some(:sound(:complete(order, _))) and order == plain
+        and is_ready_order(stack, preference, ready_order)
+        and is_always_steady(stack, ready_order) {
+      result.passes()
+        and result.tipping is some(:sound(:complete(order, _)))
+        and order == ready_order
     }
   }
 
   found = inspect(stack)
   tipped = finished_tips(stack)
-  prove every plain: [Size] {
-    if is_plain_order(stack, preference, plain) and is_always_steady(stack, plain) {
+  prove every ready_order: [Size] {
+    if is_ready_order(stack, preference, ready_order) and is_always_steady(stack, ready_order) {
       tipped.is_empty()
     }
   } by {
-    finished_stack_is_steady(stack, preference, plain)
+    finished_stack_is_steady(stack, preference, ready_order)
   }
 
   if not found.passes() or not tipped.is_empty() {
     return Inspection { ..found, tipping: :unsound(tipped) }
   }
 
-  loading = choose_order(stack, preference)
-  prove every plain: [Size] {
-    if is_plain_order(stack, preference, plain) and is_always_steady(stack, plain) {
-      loading is :complete(order, _) and order == plain
+  loading = choose_tipping_order(stack, preference)
+  prove every ready_order: [Size] {
+    if is_ready_order(stack, preference, ready_order) and is_always_steady(stack, ready_order) {
+      loading is :complete(order, _) and order == ready_order
     }
   } by {
-    steady_order_is_kept(stack, preference, plain, loading)
+    steady_order_is_kept(stack, preference, ready_order, loading)
   }
 
   Inspection { ..found, tipping: :sound(loading) }
@@ -230,16 +233,18 @@ pub proof fn every_partial_stack_passes(
   every_part_passes(stack, stack[..count], kept, full, partial)
 }
 
-pub proof fn plain_order_is_buildable(
+pub proof fn ready_order_is_buildable(
   cartons: [Carton],
   deck: Rect,
   stack: [Placement],
   preference: Preference,
 ) {
   require arrange(cartons, deck) returns whole and whole == stack
-  claim if plain_order(stack, preference) returns order { is_buildable(stack, order) }
+  claim if choose_ready_order(stack, preference) returns order { is_buildable(stack, order) }
 
-  if plain_order(stack, preference) returns order { ready_steps_are_buildable(stack, deck, order) }
+  if choose_ready_order(stack, preference) returns order {
+    ready_steps_are_buildable(stack, deck, order)
+  }
 }
 
 pub proof fn tipping_order_is_safe(

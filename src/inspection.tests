@@ -43,6 +43,6 @@ test "a seesaw loads in the same way at the largest size and weight" (
     weight: Kilograms.units(carton.weight.units * (Int.max_value() / 19)),
   })
 
-  expect choose_order(arrange(giants, stretched(deck)), preference)
-    == choose_order(arrange(cartons, deck), preference)
+  expect choose_tipping_order(arrange(giants, stretched(deck)), preference)
+    == choose_tipping_order(arrange(cartons, deck), preference)
 }

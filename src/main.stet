@@ -4,7 +4,7 @@ import io
 import system
 import ./geometry { Rect, max_distance }
 import ./inspection { inspect, inspect_with_tipping }
-import ./order { Preference }
+import ./loading_order { Preference }
 import ./plan { NoCartons }
 import ./plan_row { InvalidPlan }
 import ./report

@@ -30,7 +30,7 @@ pub fn lines_with_tipping(cartons: [Carton], from_back: Bool) -> List<Text> {
 fn report(all: [Carton], order: [Carton]?) -> List<Text> {
   overloads = all.filter(carton => is_crushed(carton, all)).map(carton => {
     load = rounded_up(carried_by(carton, all))
-    "{carton.name} carries {load} kg, over its limit of {plain(carton.limit.units)} kg"
+    "{carton.name} carries {load} kg, over its limit of {weight_text(carton.limit.units)} kg"
   })
 
   summary(all, order is not none)
@@ -118,7 +118,7 @@ fn loading_order(all: [Carton], order: [Carton]?) -> List<Text> {
   var rows: List<Text> = ["step | carton | x | y | z | carries | limit | rests on"]
   for carton in steps {
     corner = "{carton.footprint.left} | {carton.footprint.back} | {carton.bottom}"
-    loads = "{rounded_up(carried_by(carton, all))} | {plain(carton.limit.units)}"
+    loads = "{rounded_up(carried_by(carton, all))} | {weight_text(carton.limit.units)}"
     rows.push("{rows.size} | {carton.name} | {corner} | {loads} | {base_names(carton, all)}")
   }
 
@@ -165,7 +165,7 @@ fn section(title: Str, items: List<Text>) -> List<Text> {
   heading + items
 }
 
-fn plain(grams: Int) -> Text { rounded_up(whole(grams)) }
+fn weight_text(grams: Int) -> Text { rounded_up(whole(grams)) }
 
 fn rounded_up(load: Grams) -> Text {
   grams = load.over.div_rounded(load.under, :ceiling) else panic("a denominator isn't 0")

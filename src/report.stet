@@ -4,10 +4,11 @@ import unicode
 import ./carton { Weight }
 import ./geometry { Rect }
 import ./inspection { Inspection, Tip, Tipping }
-import ./loads { Loads }
-import ./order { Preference, plain_order }
+import ./loading_order { Preference }
 import ./overhang { Overhang }
+import ./ready_order { choose_ready_order }
 import ./stack { Placement, Support }
+import ./weight_sharing { Loads }
 
 // Kilograms in decimal, with no zeros at the end of the decimal places.
 pub spec fn kilogram_text(grams: Int) -> [u8] {
@@ -125,7 +126,7 @@ fn summary(stack: [Placement], found: Inspection) -> Text {
 fn loading_order(stack: [Placement], found: Inspection, preference: Preference) -> Text {
   order = match found.tipping {
     some(:sound(:complete(chosen, _))) => chosen
-    else => plain_order(stack, preference)
+    else => choose_ready_order(stack, preference)
   }
 
   loads = found.loads
@@ -140,7 +141,7 @@ fn loading_order(stack: [Placement], found: Inspection, preference: Preference) 
       "{carton.footprint.back}",
       "{carton.bottom}",
       kilograms(loads.carried[at], loads),
-      plain(carton.limit),
+      weight_text(carton.limit),
       support_names(stack, placed),
     ])
   }
@@ -162,7 +163,7 @@ fn overhang_line(name: Str, base: Str, sides: [Overhang]) -> List<Text> {
 
 fn overload(placed: Placement, carried: Integer, loads: Loads) -> Text {
   carton = placed.carton
-  "{carton.name} carries {kilograms(carried, loads)} kg, over its limit of {plain(carton.limit)} kg"
+  "{carton.name} carries {kilograms(carried, loads)} kg, over its limit of {weight_text(carton.limit)} kg"
 }
 
 fn lack_of_support(stack: [Placement], placed: Placement) -> Text {
@@ -258,7 +259,7 @@ fn exact_kilograms(parts: Integer, loads: Loads) -> Text {
   "{divide(parts, common).quotient}/{divide(kilogram, common).quotient}"
 }
 
-fn plain(weight: Weight) -> Text {
+fn weight_text(weight: Weight) -> Text {
   claim result == kilogram_text(weight.units)
 
   grams_as_kilograms(Integer.from_int(weight.units))

@@ -7,7 +7,7 @@ import ./carton { Weight }
 import ./geometry { max_distance }
 import ./stack { Contact, Placement, Support, is_built_upward, is_part_of, renumbered }
 
-part proofs/loads
+part proofs/weight_sharing
 
 pub data Loads {
   parts_per_gram: Integer,

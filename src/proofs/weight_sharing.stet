@@ -1,4 +1,4 @@
-part of loads
+part of weight_sharing
 
 // ## Why every division comes out even
 // What a carton carries has only been divided at greater heights than its own. So it's still a

@@ -1,14 +1,13 @@
-// Chooses an order in which nothing tips at any step. Cartons are given by their positions in the
-// stack, which is in the usual order.
+// Chooses the loading order for --tipping, in which nothing tips at any step. Cartons are given by
+// their positions in the stack, which is in the usual order.
 import ./geometry { Rect }
-import ./order {
-  Preference, has_each_once, is_buildable, is_plain_order, ready_steps_are_buildable,
-}
+import ./loading_order { Preference, has_each_once, is_buildable, ready_steps_are_buildable }
 import ./piles { Piles, Pivot, is_lowest_to_tip, is_steady, order_is_ignored, tipped_by_adding }
 import ./readiness { Progress, is_ready }
+import ./ready_order { is_ready_order }
 import ./stack { Placement, is_arranged, is_built_upward, usual_order }
 
-part proofs/loading
+part proofs/tipping_order
 
 // `carton` was ready at this step, counting from 1, but would have tipped the carton `tipped`.
 pub data Holdup { carton: Size, step: Int, tipped: Size }
@@ -51,7 +50,7 @@ pub spec fn Loading.is_right_for(self, stack: [Placement], preference: Preferenc
 
 // Each step places the most preferred carton that's ready and tips nothing. No step is ever taken
 // back.
-pub fn choose_order(stack: [Placement], preference: Preference) -> Loading {
+pub fn choose_tipping_order(stack: [Placement], preference: Preference) -> Loading {
   proved require is_built_upward(stack)
   claim result.is_right_for(stack, preference)
 
@@ -95,19 +94,19 @@ pub proof fn complete_order_is_safe(
 pub proof fn steady_order_is_kept(
   stack: [Placement],
   preference: Preference,
-  plain: [Size],
+  ready_order: [Size],
   loading: Loading,
 ) {
-  require is_plain_order(stack, preference, plain), is_always_steady(stack, plain)
+  require is_ready_order(stack, preference, ready_order), is_always_steady(stack, ready_order)
   require loading.is_right_for(stack, preference)
-  claim loading is :complete(order, _) and order == plain
+  claim loading is :complete(order, _) and order == ready_order
 
   steps = match loading {
     :complete(order, _) => order
     :stopped(order, _) => order
   }
 
-  starts_as_plain(stack, preference, plain, steps, steps.size)
+  starts_as_ready_order(stack, preference, ready_order, steps, steps.size)
 }
 
 type Loader {

@@ -4,7 +4,7 @@ import ./stack { arrange }
 
 fn from_back(cartons: [Carton]) -> Text {
   stack = arrange(cartons, euro_deck)
-  plain_order(stack, :from_back).map(at => stack[at].carton.name).join(" ")
+  choose_ready_order(stack, :from_back).map(at => stack[at].carton.name).join(" ")
 }
 
 test "a carton that reaches further back than its support comes just after it" {
