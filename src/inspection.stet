@@ -1,43 +1,25 @@
-// Decides whether a stack passes, and if not, which cartons are at fault.
+// Finds the cartons that are at fault in a finished stack.
 import ./balance
 import ./carton { Carton }
 import ./geometry { Rect }
-import ./loading_order { Preference, is_buildable, ready_steps_are_buildable }
+import ./loading_order { is_buildable }
 import ./mass { Mass }
 import ./piles { Piles, pile_mass, tips }
-import ./ready_order { choose_ready_order, is_ready_order }
 import ./stack {
   Placement, arrange, has_all_supports, has_carton, is_arranged_as_a_part, is_built_upward,
   is_part_of, partial_plan_is_a_prefix, positions_in, renumbered, usual_order,
-}
-import ./tipping_order {
-  Loading, choose_tipping_order, complete_order_is_safe, finished_stack_is_steady, is_always_steady,
-  is_safe, steady_order_is_kept,
 }
 import ./weight_sharing { Loads, is_shared_by_area, partial_loads_are_lighter, share_weight }
 
 part proofs/inspection
 
-// Cartons are given by their positions in the stack.
-pub data Inspection {
-  loads: Loads,
-  unsupported: List<Int>,
-  overloaded: List<Int>,
-  tipping: Tipping? = none,  // None if that wasn't checked.
-}
-
-pub type Tipping =
-  | unsound(List<Tip>)  // The finished stack fails, whether or not anything tips.
-  | sound(Loading)
+// The checks that are made whatever the options. Cartons are given by their positions in the stack.
+pub data Inspection { loads: Loads, unsupported: List<Int>, overloaded: List<Int> }
 
 // A carton that tips in the finished stack.
 pub data Tip { carton: Size, pile: Mass }
 
-pub fn Inspection.passes(self) -> Bool {
-  @unsupported.is_empty() and @overloaded.is_empty() and (@tipping?.passes() else true)
-}
-
-fn Tipping.passes(self) -> Bool { self is :sound(:complete(_, _)) }
+pub fn Inspection.passes(self) -> Bool { @unsupported.is_empty() and @overloaded.is_empty() }
 
 spec fn stands(placed: Placement) -> Bool {
   balance.is_center_inside_hull(
@@ -68,7 +50,6 @@ pub spec fn Inspection.keeps_weight_of(self, stack: [Placement]) -> Bool {
 pub fn inspect(stack: [Placement]) -> Inspection {
   proved require is_built_upward(stack)
   claim result.is_verdict_on(stack)
-  claim result.tipping is none
   claim every at, placed in stack { result.unsupported.has(at) == not stands(placed) }
   claim every at, placed in stack {
     result.overloaded.has(at) == not is_within_limit(at, placed, result.loads)
@@ -99,7 +80,7 @@ pub fn inspect(stack: [Placement]) -> Inspection {
 }
 
 // Whether these are just the supported cartons that tip in the finished stack, with their piles.
-spec fn are_tips_of(stack: [Placement], listed: [Tip]) -> Bool {
+pub spec fn are_tips_of(stack: [Placement], listed: [Tip]) -> Bool {
   all = usual_order(stack.size)
   (every at, placed in stack {
     (any tip in listed { tip.carton == at }) == (stands(placed) and tips(stack, all, at))
@@ -109,61 +90,7 @@ spec fn are_tips_of(stack: [Placement], listed: [Tip]) -> Bool {
     }
 }
 
-pub fn inspect_with_tipping(stack: [Placement], preference: Preference) -> Inspection {
-  proved require is_built_upward(stack)
-  claim result.keeps_weight_of(stack)
-  claim Inspection { ..result, tipping: none } == inspect(stack)
-  claim match result.tipping {
-    some(:unsound(listed)) =>
-      are_tips_of(stack, listed) and not (listed.is_empty() and inspect(stack).passes())
-    some(:sound(loading)) =>
-      are_tips_of(stack, []) and inspect(stack).passes() and loading.is_right_for(stack, preference)
-    none => false
-  }
-
-  // A stack passes only if it does without this check, and loading doesn't stop.
-  claim result.passes()
-    == (inspect(stack).passes() and result.tipping is some(:sound(:complete(_, _))))
-
-  // If nothing tips at any step of the order that's given without this check, a stack still passes,
-  // in that order.
-  claim every ready_order: [Size] {
-    if inspect(stack).passes()
-        and is_ready_order(stack, preference, ready_order)
-        and is_always_steady(stack, ready_order) {
-      result.passes()
-        and result.tipping is some(:sound(:complete(order, _)))
-        and order == ready_order
-    }
-  }
-
-  found = inspect(stack)
-  tipped = finished_tips(stack)
-  prove every ready_order: [Size] {
-    if is_ready_order(stack, preference, ready_order) and is_always_steady(stack, ready_order) {
-      tipped.is_empty()
-    }
-  } by {
-    finished_stack_is_steady(stack, preference, ready_order)
-  }
-
-  if not found.passes() or not tipped.is_empty() {
-    return Inspection { ..found, tipping: :unsound(tipped) }
-  }
-
-  loading = choose_tipping_order(stack, preference)
-  prove every ready_order: [Size] {
-    if is_ready_order(stack, preference, ready_order) and is_always_steady(stack, ready_order) {
-      loading is :complete(order, _) and order == ready_order
-    }
-  } by {
-    steady_order_is_kept(stack, preference, ready_order, loading)
-  }
-
-  Inspection { ..found, tipping: :sound(loading) }
-}
-
-fn finished_tips(stack: [Placement]) -> List<Tip> {
+pub fn finished_tips(stack: [Placement]) -> List<Tip> {
   proved require is_built_upward(stack)
   claim are_tips_of(stack, result)
 
@@ -231,35 +158,6 @@ pub proof fn every_partial_stack_passes(
 
   kept = usual_order(count)
   every_part_passes(stack, stack[..count], kept, full, partial)
-}
-
-pub proof fn ready_order_is_buildable(
-  cartons: [Carton],
-  deck: Rect,
-  stack: [Placement],
-  preference: Preference,
-) {
-  require arrange(cartons, deck) returns whole and whole == stack
-  claim if choose_ready_order(stack, preference) returns order { is_buildable(stack, order) }
-
-  if choose_ready_order(stack, preference) returns order {
-    ready_steps_are_buildable(stack, deck, order)
-  }
-}
-
-pub proof fn tipping_order_is_safe(
-  cartons: [Carton],
-  deck: Rect,
-  stack: [Placement],
-  preference: Preference,
-  order: [Size],
-) {
-  require arrange(cartons, deck) returns whole and whole == stack
-  require inspect_with_tipping(stack, preference).tipping is some(:sound(:complete(chosen, _)))
-    and chosen == order
-  claim is_safe(stack, order)
-
-  complete_order_is_safe(stack, deck, preference, order)
 }
 
 // Take the cartons up to any step of a buildable order, as a plan of their own. It's accepted, and

@@ -1,6 +1,4 @@
-import ./carton { Carton, Kilograms, Weight }
-import ./model { deck, stretched }
-import ./model_tipping { random_seesaw }
+import ./carton { Carton }
 import ./samples { box, euro_deck }
 import ./stack { arrange }
 
@@ -30,19 +28,4 @@ test "a carton is unsupported if it's half off, touches only an edge, or floats"
 test "an unbalanced carton still loads what it touches" {
   found = inspected([box("a", 0, 0, 0, limit: 9), box("b", 90, 0, 100)])
   expect found.unsupported == [1] and found.overloaded == [0]
-}
-
-test "a seesaw loads in the same way at the largest size and weight" (
-  seed: u64,
-  preference: Preference,
-) {
-  cartons = random_seesaw(seed)
-  giants = cartons.map(carton => Carton {
-    ..carton,
-    footprint: stretched(carton.footprint),
-    weight: Kilograms.units(carton.weight.units * (Int.max_value() / 19)),
-  })
-
-  expect choose_tipping_order(arrange(giants, stretched(deck)), preference)
-    == choose_tipping_order(arrange(cartons, deck), preference)
 }

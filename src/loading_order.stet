@@ -6,6 +6,16 @@ import ./stack { Placement, is_arranged, usual_order }
 
 pub type Preference = usual | from_back
 
+// `carton` was ready at this step, counting from 1, but would have tipped the carton `tipped`.
+pub data Holdup { carton: Size, step: Int, tipped: Size }
+
+// How far a loader gets. Only tipping ever makes a carton wait, or stops the loading.
+pub type Loading =
+  // `waits` has the first holdup of each carton that was passed over.
+  | complete(order: List<Size>, waits: Map<Size, Holdup>)
+  // After these steps, every carton that's ready is held up.
+  | stopped(order: List<Size>, holdups: List<Holdup>)
+
 // Whether a loader would rather place `one` than `other`. Two cartons with the same corner would
 // collide, so only the usual order ever goes by position.
 pub spec fn Preference.prefers(self, stack: [Placement], one: Size, other: Size) -> Bool {

@@ -3,12 +3,12 @@ import cli
 import io
 import system
 import ./geometry { Rect, max_distance }
-import ./inspection { inspect, inspect_with_tipping }
 import ./loading_order { Preference }
 import ./plan { NoCartons }
 import ./plan_row { InvalidPlan }
 import ./report
 import ./stack { Collision, arrange }
+import ./verdict { judge }
 
 // Checks a stack of cartons for support and balance, and prints an order to load it in.
 data Options {
@@ -51,12 +51,8 @@ fn run(options: Options) -> Bool {
           and deck
             == Rect { left: 0, right: options.pallet.length, back: 0, front: options.pallet.width }
           and result
-            == if options.tipping {
-              inspect_with_tipping(stack, if options.from_back { :from_back } else { :usual })
-                .passes()
-            } else {
-              inspect(stack).passes()
-            }
+            == judge(stack, if options.from_back { :from_back } else { :usual }, options.tipping)
+              .passes()
           and io.printed() is some(out)
           and report.states_verdict(out, stack, result)
       }
@@ -77,13 +73,13 @@ fn run(options: Options) -> Bool {
   deck = Rect { left: 0, right: options.pallet.length, back: 0, front: options.pallet.width }
   stack = arrange(plan.read_cartons(input.read_all()), deck)
   preference: Preference = if options.from_back { :from_back } else { :usual }
-  found = if options.tipping { inspect_with_tipping(stack, preference) } else { inspect(stack) }
-  io.write_stdout(report.describe(stack, deck, found, preference))
+  verdict = judge(stack, preference, options.tipping)
+  io.write_stdout(report.describe(stack, deck, verdict))
   if options.contacts {
-    io.write_stdout("\n" + report.describe_contacts(stack, found.loads))
+    io.write_stdout("\n" + report.describe_contacts(stack, verdict.inspection.loads))
   }
 
-  found.passes()
+  verdict.passes()
 }
 
 // If cli printed the help, a failure to write it would exit with 101.

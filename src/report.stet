@@ -1,13 +1,13 @@
-// Words the result of an inspection for planners and loaders.
+// Words a verdict for planners and loaders.
 import big { Integer }
 import unicode
 import ./carton { Weight }
 import ./geometry { Rect }
-import ./inspection { Inspection, Tip, Tipping }
-import ./loading_order { Preference }
+import ./inspection { Tip }
+import ./loading_order { Loading }
 import ./overhang { Overhang }
-import ./ready_order { choose_ready_order }
 import ./stack { Placement, Support }
+import ./verdict { Verdict }
 import ./weight_sharing { Loads }
 
 // Kilograms in decimal, with no zeros at the end of the decimal places.
@@ -42,16 +42,17 @@ pub spec fn states_verdict(report: [u8], stack: [Placement], passes: Bool) -> Bo
   if passes { passing_summary(stack).is_prefix_of(report) } else { "FAIL: ".is_prefix_of(report) }
 }
 
-pub fn describe(stack: [Placement], deck: Rect, found: Inspection, preference: Preference) -> Text {
+pub fn describe(stack: [Placement], deck: Rect, verdict: Verdict) -> Text {
   proved require not stack.is_empty()  // An empty stack has no faults, so it would get a PASS.
-  proved require found.keeps_weight_of(stack)
-  claim states_verdict(result, stack, found.passes())
+  proved require verdict.keeps_weight_of(stack)
+  claim states_verdict(result, stack, verdict.passes())
 
+  found = verdict.inspection
   loads = found.loads
   var sections: List<Text> = [
-    summary(stack, found),
-    if found.passes() {
-      loading_order(stack, found, preference)
+    summary(stack, verdict),
+    if verdict.loading is some(:complete(order, _)) {
+      order_table(stack, order, loads)
     } else {
       "Loading order: none, since the stack fails\n"
     },
@@ -63,8 +64,10 @@ pub fn describe(stack: [Placement], deck: Rect, found: Inspection, preference: P
     section("Unsupported", found.unsupported.map(at => lack_of_support(stack, stack[at]))),
   ]
 
-  if found.tipping is some(tipping) {
-    sections.push(section("Tipping", tipping_lines(stack, tipping)))
+  if verdict.tips is some(tips) {
+    var lines = tips.map(tip => tip_line(stack, tip))
+    if verdict.loading is some(loading) { lines += holdup_lines(stack, loading) }
+    sections.push(section("Tipping", lines))
   }
 
   sections.join("\n")
@@ -93,11 +96,11 @@ pub fn describe_contacts(stack: [Placement], loads: Loads) -> Text {
   table_section("Contacts", rows, [:left, :left, :right, :right, :right, :right])
 }
 
-fn summary(stack: [Placement], found: Inspection) -> Text {
-  proved require found.keeps_weight_of(stack)
-  claim states_verdict(result, stack, found.passes())
+fn summary(stack: [Placement], verdict: Verdict) -> Text {
+  proved require verdict.keeps_weight_of(stack)
+  claim states_verdict(result, stack, verdict.passes())
 
-  loads = found.loads
+  loads = verdict.inspection.loads
   var total = Integer.from_int(0)
   for at, placed in stack {
     invariant total.value()
@@ -111,11 +114,11 @@ fn summary(stack: [Placement], found: Inspection) -> Text {
     whole_grams_are_not_rounded(grams, loads.parts_per_gram.value())
   }
 
-  verdict = if found.passes() { "PASS" } else { "FAIL" }
-  var text = "{verdict}: {stack.size.with_noun("carton", "cartons")}\n"
+  word = if verdict.passes() { "PASS" } else { "FAIL" }
+  var text = "{word}: {stack.size.with_noun("carton", "cartons")}\n"
   text += "Total weight: {kilograms(total, loads)} kg\n"
   text += "Load on the pallet: {kilograms(loads.on_pallet, loads)} kg\n"
-  prove if found.passes() { text == passing_summary(stack) }
+  prove if verdict.passes() { text == passing_summary(stack) }
   if not loads.stranded.is_zero() {
     text += "Resting on nothing: {kilograms(loads.stranded, loads)} kg\n"
   }
@@ -123,13 +126,7 @@ fn summary(stack: [Placement], found: Inspection) -> Text {
   text
 }
 
-fn loading_order(stack: [Placement], found: Inspection, preference: Preference) -> Text {
-  order = match found.tipping {
-    some(:sound(:complete(chosen, _))) => chosen
-    else => choose_ready_order(stack, preference)
-  }
-
-  loads = found.loads
+fn order_table(stack: [Placement], order: [Size], loads: Loads) -> Text {
   var rows: List<List<Text>> = [["step", "carton", "x", "y", "z", "carries", "limit", "rests on"]]
   for step, at in order {
     placed = stack[at]
@@ -172,16 +169,15 @@ fn lack_of_support(stack: [Placement], placed: Placement) -> Text {
   "{name} has its center on or past the edge of its support ({support_names(stack, placed)})"
 }
 
-fn tipping_lines(stack: [Placement], tipping: Tipping) -> List<Text> {
+fn holdup_lines(stack: [Placement], loading: Loading) -> List<Text> {
   var lines = List<Text>()
-  match tipping {
-    :unsound(tips) => for tip in tips { lines.push(tip_line(stack, tip)) }
-    :sound(:complete(order, waits)) => for step, at in order {
+  match loading {
+    :complete(order, waits) => for step, at in order {
       wait = waits.get(at) else continue
       reason = "at step {wait.step} it would tip {stack[wait.tipped].carton.name}"
       lines.push("{stack[at].carton.name} waits for step {step + 1}, since {reason}")
     }
-    :sound(:stopped(order, holdups)) => {
+    :stopped(order, holdups) => {
       lines.push("loading stops after step {order.size}")
       for each in holdups {
         lines.push("{stack[each.carton].carton.name} would tip {stack[each.tipped].carton.name}")

@@ -1,22 +1,15 @@
 // Chooses the loading order for --tipping, in which nothing tips at any step. Cartons are given by
 // their positions in the stack, which is in the usual order.
 import ./geometry { Rect }
-import ./loading_order { Preference, has_each_once, is_buildable, ready_steps_are_buildable }
+import ./loading_order {
+  Holdup, Loading, Preference, has_each_once, is_buildable, ready_steps_are_buildable,
+}
 import ./piles { Piles, Pivot, is_lowest_to_tip, is_steady, order_is_ignored, tipped_by_adding }
 import ./readiness { Progress, is_ready }
 import ./ready_order { is_ready_order }
 import ./stack { Placement, is_arranged, is_built_upward, usual_order }
 
 part proofs/tipping_order
-
-// `carton` was ready at this step, counting from 1, but would have tipped the carton `tipped`.
-pub data Holdup { carton: Size, step: Int, tipped: Size }
-
-pub type Loading =
-  // `waits` has the first holdup of each carton that was passed over.
-  | complete(order: List<Size>, waits: Map<Size, Holdup>)
-  // After these steps, every carton that's ready is held up.
-  | stopped(order: List<Size>, holdups: List<Holdup>)
 
 pub spec fn can_place(stack: [Placement], loaded: [Size], at: Size) -> Bool {
   is_ready(stack, loaded, at) and is_steady(stack, loaded + [at])
@@ -39,8 +32,8 @@ pub spec fn explains_stop(stack: [Placement], order: [Size], holdups: [Holdup]) 
   }) and every each in holdups { is_lowest_to_tip(stack, order + [each.carton], each.tipped) }
 }
 
-pub spec fn Loading.is_right_for(self, stack: [Placement], preference: Preference) -> Bool {
-  match self {
+pub spec fn is_right_loading(stack: [Placement], preference: Preference, loading: Loading) -> Bool {
+  match loading {
     :complete(order, _) => follows_rule(stack, preference, order) and order.size == stack.size
     :stopped(order, holdups) => follows_rule(stack, preference, order)
       and order.size < stack.size
@@ -52,7 +45,7 @@ pub spec fn Loading.is_right_for(self, stack: [Placement], preference: Preferenc
 // back.
 pub fn choose_tipping_order(stack: [Placement], preference: Preference) -> Loading {
   proved require is_built_upward(stack)
-  claim result.is_right_for(stack, preference)
+  claim is_right_loading(stack, preference, result)
 
   ranked = preference.rank(stack)
   var loader = Loader(stack)
@@ -98,7 +91,7 @@ pub proof fn steady_order_is_kept(
   loading: Loading,
 ) {
   require is_ready_order(stack, preference, ready_order), is_always_steady(stack, ready_order)
-  require loading.is_right_for(stack, preference)
+  require is_right_loading(stack, preference, loading)
   claim loading is :complete(order, _) and order == ready_order
 
   steps = match loading {
