@@ -18,7 +18,7 @@ pub data Carton {
 
 // Returns the rectangle where this carton rests on `other`, if it does.
 pub fn Carton.contact_with(self, other: Carton) -> Rect? {
-  // An edge or a corner gives no support, and nor does a top at any other height.
+  // Rule 4: an edge or a corner gives no support, and nor does a top at any other height.
   claim (result is not none) == (@bottom == other.top and @footprint.shares_area(other.footprint))
   claim result is none or result == @footprint.overlap(other.footprint)
 

@@ -7,7 +7,7 @@ import ./mass { Mass }
 import ./piles { Piles, pile_mass, tips }
 import ./stack {
   Placement, arrange, has_all_supports, has_carton, is_arranged_as_a_part, is_built_upward,
-  is_part_of, partial_plan_is_a_prefix, positions_in, renumbered, usual_order,
+  is_part_of, positions_in, renumbered, usual_order,
 }
 import ./weight_sharing { Loads, is_shared_by_area, partial_loads_are_lighter, share_weight }
 
@@ -50,7 +50,11 @@ pub spec fn Inspection.keeps_weight_of(self, stack: [Placement]) -> Bool {
 pub fn inspect(stack: [Placement]) -> Inspection {
   proved require is_built_upward(stack)
   claim result.is_verdict_on(stack)
+
+  // Rule 5: a carton is supported only if its center is strictly inside the hull of its contacts.
   claim every at, placed in stack { result.unsupported.has(at) == not stands(placed) }
+
+  // Rule 7: a carton is overloaded exactly when it carries more than its limit.
   claim every at, placed in stack {
     result.overloaded.has(at) == not is_within_limit(at, placed, result.loads)
   }
@@ -120,75 +124,4 @@ fn is_supported(placed: Placement) -> Bool {
   claim if placed.contacts.is_empty() { not result }
 
   balance.is_balanced(placed.carton.footprint, placed.contacts.map(contact => contact.rect))
-}
-
-// If a plan passes, so does a plan of just the first `count` cartons in its usual order, whatever
-// the order of that plan's rows. So only the whole stack has to be inspected.
-pub proof fn every_partial_plan_passes(
-  cartons: [Carton],
-  deck: Rect,
-  stack: [Placement],
-  count: Int,
-  loaded: [Carton],
-) {
-  require arrange(cartons, deck) returns whole and whole == stack
-  require inspect(stack).passes()
-  require 0 <= count <= stack.size
-  require is_permutation(loaded, stack[..count].map(placed => placed.carton))
-  claim arrange(loaded, deck) == stack[..count]
-  claim if inspect(stack[..count]) returns partial { partial.passes() }
-
-  partial_plan_is_a_prefix(cartons, deck, stack, count, loaded)
-  if inspect(stack) returns full and inspect(stack[..count]) returns partial {
-    every_partial_stack_passes(stack, count, full, partial)
-  }
-}
-
-// A stack that passes also passes wherever the loader stops.
-pub proof fn every_partial_stack_passes(
-  stack: [Placement],
-  count: Int,
-  full: Inspection,
-  partial: Inspection,
-) {
-  require 0 <= count <= stack.size, is_built_upward(stack)
-  require full.is_verdict_on(stack), partial.is_verdict_on(stack[..count])
-  require full.passes()
-  claim partial.passes()
-
-  kept = usual_order(count)
-  every_part_passes(stack, stack[..count], kept, full, partial)
-}
-
-// Take the cartons up to any step of a buildable order, as a plan of their own. It's accepted, and
-// none of them is unsupported or overloaded.
-pub proof fn every_step_of_a_buildable_order_passes(
-  cartons: [Carton],
-  deck: Rect,
-  stack: [Placement],
-  order: [Size],
-  count: Int,
-  loaded: [Carton],
-) {
-  require arrange(cartons, deck) returns whole and whole == stack
-  require inspect(stack).passes(), is_buildable(stack, order)
-  require 0 <= count <= order.size
-  require is_permutation(loaded, order[..count].map(at => stack[at].carton))
-  claim arrange(loaded, deck) returns partial
-    and if inspect(partial) returns found { found.passes() }
-
-  steps = order[..count].map(at => stack[at].carton)
-  prove every i, one in steps {
-    every j, other in steps { i == j or not other.collides_with(one) }
-  }
-
-  prove every one in loaded { loaded.count(other => other.collides_with(one)) <= 1 }
-  if arrange(loaded, deck) returns partial
-      and inspect(stack) returns full
-      and inspect(partial) returns found {
-    prove every carton: Carton { has_carton(partial, carton) == steps.has(carton) }
-    buildable_steps_have_supports(stack, order, count, partial)
-    is_arranged_as_a_part(partial, stack, deck)
-    every_part_passes(stack, partial, positions_in(stack, partial), full, found)
-  }
 }

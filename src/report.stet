@@ -43,7 +43,8 @@ pub spec fn states_verdict(report: [u8], stack: [Placement], passes: Bool) -> Bo
 }
 
 pub fn describe(stack: [Placement], deck: Rect, verdict: Verdict) -> Text {
-  proved require not stack.is_empty()  // An empty stack has no faults, so it would get a PASS.
+  // Rule 11: an empty stack gets no report. It has no faults, so it would get a PASS.
+  proved require not stack.is_empty()
   proved require verdict.keeps_weight_of(stack)
   claim states_verdict(result, stack, verdict.passes())
 

@@ -173,27 +173,6 @@ pub fn arrange(cartons: [Carton], deck: Rect) -> List<Placement> {
   stack
 }
 
-// Given just the first cartons of an order, with their rows in any order, `arrange` accepts them
-// and returns that much of the same stack. With all of them, this says that the rows' order is
-// ignored.
-pub proof fn partial_plan_is_a_prefix(
-  cartons: [Carton],
-  deck: Rect,
-  stack: [Placement],
-  count: Int,
-  loaded: [Carton],
-) {
-  require arrange(cartons, deck) returns whole and whole == stack
-  require 0 <= count <= stack.size
-  require is_permutation(loaded, stack[..count].map(placed => placed.carton))
-  claim arrange(loaded, deck) == stack[..count]
-
-  // Each carton collides only with itself, so the plan isn't refused.
-  prove every one in loaded { loaded.count(other => other.collides_with(one)) <= 1 }
-
-  if arrange(loaded, deck) returns partial { one_arrangement(partial, stack[..count], deck) }
-}
-
 fn place(carton: Carton, stack: [Placement], deck: Rect) -> Placement {
   claim result.carton == carton and has_its_contacts(result, stack, deck)
   claim every contact in result.contacts { is_real(contact, carton, stack, deck) }

@@ -76,7 +76,7 @@ pub fn share_weight(stack: [Placement]) -> Loads {
   proved require is_built_upward(stack)
   claim is_shared_by_area(stack, result)
 
-  // No weight is lost or invented, and it all reaches the pallet unless a carton rests on nothing.
+  // Rule 6: no weight is lost or invented, and it all reaches the pallet unless a carton floats.
   claim result.on_pallet.value() + result.stranded.value()
     == result.parts_per_gram.value() * stack.sum(placed => placed.carton.weight.units)
   claim result.stranded.value() == 0 or any placed in stack { placed.contacts.is_empty() }

@@ -1,5 +1,38 @@
 part of inspection
 
+// Take the cartons up to any step of a buildable order, as a plan of their own. It's accepted, and
+// none of them is unsupported or overloaded.
+pub proof fn every_step_of_a_buildable_order_passes(
+  cartons: [Carton],
+  deck: Rect,
+  stack: [Placement],
+  order: [Size],
+  count: Int,
+  loaded: [Carton],
+) {
+  require arrange(cartons, deck) returns whole and whole == stack
+  require inspect(stack).passes(), is_buildable(stack, order)
+  require 0 <= count <= order.size
+  require is_permutation(loaded, order[..count].map(at => stack[at].carton))
+  claim arrange(loaded, deck) returns partial
+    and if inspect(partial) returns found { found.passes() }
+
+  steps = order[..count].map(at => stack[at].carton)
+  prove every i, one in steps {
+    every j, other in steps { i == j or not other.collides_with(one) }
+  }
+
+  prove every one in loaded { loaded.count(other => other.collides_with(one)) <= 1 }
+  if arrange(loaded, deck) returns partial
+      and inspect(stack) returns full
+      and inspect(partial) returns found {
+    prove every carton: Carton { has_carton(partial, carton) == steps.has(carton) }
+    buildable_steps_have_supports(stack, order, count, partial)
+    is_arranged_as_a_part(partial, stack, deck)
+    every_part_passes(stack, partial, positions_in(stack, partial), full, found)
+  }
+}
+
 proof fn every_part_passes(
   stack: [Placement],
   loaded: [Placement],

@@ -1,5 +1,25 @@
 part of stack
 
+// Given just the first cartons of a stack, with their rows in any order, `arrange` accepts them
+// and returns that much of the same stack.
+pub proof fn partial_plan_is_a_prefix(
+  cartons: [Carton],
+  deck: Rect,
+  stack: [Placement],
+  count: Int,
+  loaded: [Carton],
+) {
+  require arrange(cartons, deck) returns whole and whole == stack
+  require 0 <= count <= stack.size
+  require is_permutation(loaded, stack[..count].map(placed => placed.carton))
+  claim arrange(loaded, deck) == stack[..count]
+
+  // Each carton collides only with itself, so the plan isn't refused.
+  prove every one in loaded { loaded.count(other => other.collides_with(one)) <= 1 }
+
+  if arrange(loaded, deck) returns partial { one_arrangement(partial, stack[..count], deck) }
+}
+
 // The same cartons can be arranged in only one way.
 proof fn one_arrangement(a: [Placement], b: [Placement], deck: Rect) {
   require is_arranged(a, deck), is_arranged(b, deck)
