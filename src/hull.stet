@@ -3,27 +3,23 @@
 // A carton's own center is tested once, so balance.stet does without the hull. A pile's center is
 // tested whenever a carton might join it, and a sheet on hundreds of cartons has only a few edges.
 import big { Integer }
-import ./balance { Direction }
-import ./geometry { Coordinate, Rect }
+import ./geometry { Point, Rect, is_corner }
 import ./mass { ExactMass, Mass }
+import ./vector { Vector, cross, dot, farthest, turns_add_up }
 
 part proofs/hull
-
-pub data Point { x: Coordinate, y: Coordinate }
 
 // If an edge runs toward greater x, the hull is on its side with greater y.
 pub data Edge { from: Point, to: Point }
 
 // Whether some corner of `contact` is farther in this direction than the mass's center.
-pub spec fn reaches_past(contact: Rect, mass: ExactMass, way: Direction) -> Bool {
-  farthest = max(way.x * contact.left, way.x * contact.right)
-    + max(way.y * contact.back, way.y * contact.front)
-  2 * mass.grams * farthest > way.x * mass.moment_x + way.y * mass.moment_y
+pub spec fn reaches_past(contact: Rect, mass: ExactMass, way: Vector) -> Bool {
+  2 * mass.grams * farthest(contact, way) > way.x * mass.moment_x + way.y * mass.moment_y
 }
 
 // Whether the mass weighs something, and its center isn't strictly inside the contacts' hull.
 pub spec fn topples(mass: ExactMass, contacts: [Rect]) -> Bool {
-  mass.grams > 0 and any way: Direction {
+  mass.grams > 0 and any way: Vector {
     not way.is_zero() and every contact in contacts { not reaches_past(contact, mass, way) }
   }
 }
@@ -50,7 +46,7 @@ pub fn edges_around(contacts: [Rect]) -> List<Edge> {
 
   corners = corners_of(contacts)
   start = corners.min_by(corner => (corner.x, corner.y)) else return []
-  var edge = next_edge(start, corners, proof_only(Direction { x: 0, y: -1 }))
+  var edge = next_edge(start, corners, proof_only(Vector { x: 0, y: -1 }))
   var edges: List<Edge> = [edge]
   while edge.to != start {
     invariant edges.size >= 1 and edges[0].from == start and edges[edges.size - 1] == edge
@@ -88,24 +84,13 @@ fn corners_of(contacts: [Rect]) -> List<Point> {
   claim result.is_empty() or (result.size >= 2 and result[0] != result[1])
 
   var corners = List<Point>()
-  for contact in contacts { corners.append(four_corners(contact)) }
+  for contact in contacts { corners.extend(contact.corners()) }
 
   corners
 }
 
-fn four_corners(rect: Rect) -> List<Point> {
-  claim every point: Point { result.has(point) == is_corner(point, rect) }
-
-  [
-    Point { x: rect.left, y: rect.back },
-    Point { x: rect.right, y: rect.back },
-    Point { x: rect.left, y: rect.front },
-    Point { x: rect.right, y: rect.front },
-  ]
-}
-
 // `heading` is the direction in which the string arrived at `from`.
-fn next_edge(from: Point, corners: [Point], heading: ProofOnly<Direction>) -> Edge {
+fn next_edge(from: Point, corners: [Point], heading: ProofOnly<Vector>) -> Edge {
   proved require not heading.is_zero(), corners.has(from), any corner in corners { corner != from }
   proved require every corner in corners { bends_inward(heading, between(from, corner)) }
   claim result.from == from and is_outer(result, corners)

@@ -1,17 +1,11 @@
 part of hull
 
-spec fn between(from: Point, to: Point) -> Direction {
-  Direction { x: to.x - from.x, y: to.y - from.y }
-}
-
-spec fn dot(a: Direction, b: Direction) -> Int { a.x * b.x + a.y * b.y }
-
-spec fn cross(a: Direction, b: Direction) -> Int { a.x * b.y - a.y * b.x }
+spec fn between(from: Point, to: Point) -> Vector { Vector { x: to.x - from.x, y: to.y - from.y } }
 
 // ## Why each edge has every corner on its inner side
 // From a point where the hull turns, the corners span at most half a turn, so one is outermost.
 
-spec fn bends_inward(heading: Direction, next: Direction) -> Bool {
+spec fn bends_inward(heading: Vector, next: Vector) -> Bool {
   cross(heading, next) > 0 or (cross(heading, next) == 0 and dot(heading, next) <= 0)
 }
 
@@ -27,7 +21,7 @@ spec fn is_outer(edge: Edge, corners: [Point]) -> Bool {
 }
 
 // If b lies along a, it sees c as a does, or the other way around if it points backward.
-proof fn in_line(a: Direction, b: Direction, c: Direction) {
+proof fn in_line(a: Vector, b: Vector, c: Vector) {
   require not a.is_zero(), cross(a, b) == 0
   claim (dot(a, b) == 0) == b.is_zero()
   claim if dot(a, b) > 0 {
@@ -44,18 +38,6 @@ proof fn in_line(a: Direction, b: Direction, c: Direction) {
   prove dot(a, a) * dot(b, c) == dot(a, b) * dot(a, c) + cross(a, b) * cross(a, c)
 }
 
-// On one side of a line, a turn from a to b and one the same way from b to c make one from a to c.
-proof fn turns_add_up(a: Direction, b: Direction, c: Direction, way: Direction) {
-  require not way.is_zero(), dot(way, a) <= 0, dot(way, b) <= 0, dot(way, c) <= 0
-  require cross(a, b) > 0, cross(b, c) > 0
-  claim dot(way, b) < 0
-  claim if dot(way, a) < 0 { cross(a, c) > 0 }
-
-  prove cross(a, b) * way.x == dot(way, a) * b.y - dot(way, b) * a.y
-  prove cross(a, b) * way.y == dot(way, b) * a.x - dot(way, a) * b.x
-  prove cross(a, c) * dot(way, b) == cross(b, c) * dot(way, a) + cross(a, b) * dot(way, c)
-}
-
 proof fn longer_edge_wraps(from: Point, last: Point, next: Point, point: Point) {
   require cross(between(from, last), between(from, next)) == 0
   require not is_wrapped(from, last, next), is_wrapped(from, last, point)
@@ -67,7 +49,7 @@ proof fn longer_edge_wraps(from: Point, last: Point, next: Point, point: Point) 
   in_line(a, b, between(next, point))
 }
 
-proof fn wider_edge_wraps(heading: Direction, from: Point, last: Point, next: Point, point: Point) {
+proof fn wider_edge_wraps(heading: Vector, from: Point, last: Point, next: Point, point: Point) {
   require not heading.is_zero(), bends_inward(heading, between(from, last))
   require bends_inward(heading, between(from, next)), bends_inward(heading, between(from, point))
   require if last == from { point == from } else { not is_wrapped(from, last, next) }
@@ -88,18 +70,13 @@ proof fn wider_edge_wraps(heading: Direction, from: Point, last: Point, next: Po
     if cross(heading, a) == 0 { in_line(heading, a, c) }
   } else {
     if cross(heading, b) == 0 { in_line(heading, b, a) }
-    turns_add_up(b, a, c, Direction { x: heading.y, y: -heading.x })
+    turns_add_up(b, a, c, Vector { x: heading.y, y: -heading.x })
   }
 }
 
 // ## Why a closed path of such edges is the hull
 // A center that's past an edge has no corner beyond it, straight out through that edge. One that's
 // past none sees the path always turn the same way, which can't close on one side of a line.
-
-spec fn is_corner(point: Point, rect: Rect) -> Bool {
-  (point.x == rect.left or point.x == rect.right)
-    and (point.y == rect.back or point.y == rect.front)
-}
 
 spec fn are_corners(corners: [Point], contacts: [Rect]) -> Bool {
   every point: Point {
@@ -118,14 +95,14 @@ spec fn is_closed_around(edges: [Edge], corners: [Point]) -> Bool {
     and every edge in edges { is_outer(edge, corners) }
 }
 
-spec fn from_center(mass: ExactMass, point: Point) -> Direction {
-  Direction {
+spec fn from_center(mass: ExactMass, point: Point) -> Vector {
+  Vector {
     x: 2 * mass.grams * point.x - mass.moment_x,
     y: 2 * mass.grams * point.y - mass.moment_y,
   }
 }
 
-spec fn is_beyond(point: Point, mass: ExactMass, way: Direction) -> Bool {
+spec fn is_beyond(point: Point, mass: ExactMass, way: Vector) -> Bool {
   opaque
 
   dot(way, from_center(mass, point)) > 0
@@ -137,7 +114,7 @@ spec fn turns(mass: ExactMass, from: Point, to: Point) -> Bool {
   cross(from_center(mass, from), from_center(mass, to)) > 0
 }
 
-proof fn farthest_is_a_corner(rect: Rect, mass: ExactMass, way: Direction) {
+proof fn farthest_is_a_corner(rect: Rect, mass: ExactMass, way: Vector) {
   require mass.grams > 0
   claim reaches_past(rect, mass, way)
     == any point: Point { is_corner(point, rect) and is_beyond(point, mass, way) }
@@ -150,8 +127,8 @@ proof fn farthest_is_a_corner(rect: Rect, mass: ExactMass, way: Direction) {
   prove way.y * far.y == max(way.y * rect.back, way.y * rect.front)
 }
 
-spec fn outward(edge: Edge) -> Direction {
-  Direction { x: edge.to.y - edge.from.y, y: edge.from.x - edge.to.x }
+spec fn outward(edge: Edge) -> Vector {
+  Vector { x: edge.to.y - edge.from.y, y: edge.from.x - edge.to.x }
 }
 
 proof fn nothing_is_beyond(edge: Edge, mass: ExactMass, point: Point) {
@@ -161,7 +138,7 @@ proof fn nothing_is_beyond(edge: Edge, mass: ExactMass, point: Point) {
   mul_nonnegative(cross(between(edge.from, edge.to), between(edge.to, point)), mass.grams)
 }
 
-proof fn keeps_turning(edges: [Edge], last: Int, mass: ExactMass, way: Direction) {
+proof fn keeps_turning(edges: [Edge], last: Int, mass: ExactMass, way: Vector) {
   require 1 <= last < edges.size, is_path(edges), not way.is_zero()
   require every edge in edges {
     turns(mass, edge.from, edge.to)
@@ -202,7 +179,7 @@ proof fn inside_is_surrounded(
   corners: [Point],
   contacts: [Rect],
   mass: ExactMass,
-  way: Direction,
+  way: Vector,
 ) {
   require is_closed_around(edges, corners), are_corners(corners, contacts), not way.is_zero()
   require mass.grams > 0, every edge in edges { not is_past(mass, edge) }
@@ -233,7 +210,7 @@ proof fn closed_path_is_hull(edges: [Edge], corners: [Point], contacts: [Rect]) 
     if edges.first_where(each => is_past(mass, each)) is some(passed) {
       past_an_edge_topples(passed, corners, contacts, mass)
     } else if mass.grams > 0 {
-      prove every way: Direction {
+      prove every way: Vector {
         if not way.is_zero() {
           any contact in contacts { reaches_past(contact, mass, way) }
         }
