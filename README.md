@@ -1,7 +1,10 @@
 # Pallet Stack Support Check
 
-`stackcheck` checks a proposed stack of cartons for support and balance, and gives loaders an order
-in which every partial stack passes the same checks.
+`stackcheck` is for warehouse planners, whose pallet diagrams have to work at every stage of building
+them. It checks a proposed stack of cartons for support and balance, and gives loaders an order in
+which every partial stack passes the same checks.
+
+From this folder, build it and check a plan for a pallet of 1200 by 800 mm:
 
     stet release -o out/stackcheck
     out/stackcheck --pallet 1200x800 examples/groceries.csv
@@ -53,7 +56,8 @@ nine columns, in any order. Other columns, such as notes, are ignored.
 | `limit` | The most that it may carry on top, likewise |
 
 A plan in which no carton is found is refused, with exit code 2 and `the plan has no cartons`. That
-includes a header alone, or with only blank rows and notes.
+includes a header alone, or with only blank rows and notes. A plan doesn't state its count or its
+weight, so a file that was cut short is checked as it stands.
 
 A stray quote or an odd line ending can join two rows and hide a carton, so a plan is also refused if a
 cell or the header `runs on over what looks like another row`. That's a guess, and **a real heading or
@@ -112,8 +116,8 @@ listed, and fails it. Here a `~` marks a coordinate that's rounded to the neares
     flat tips with its pile of 26 kg, centered at x ~566, y 200
 
 If the finished stack passes every check, the order is chosen a step at a time. Each step places the
-first ready carton that tips nothing, in the usual order or that of `--from-back`. So loading may
-stop in one and not in the other. Tipping then says where the order matters:
+first ready carton that tips nothing, in the preferred order. So loading may stop with `--from-back`
+and not without it, or the reverse. Tipping then says where the order matters:
 
     drum waits for step 4, since at step 3 it would tip plank
 
@@ -129,81 +133,40 @@ Besides the limits under [The checks](#the-checks), the option has two of its ow
 - Earlier steps aren't tried again, so where loading stops, some other order might work.
 
 ## What's proved
-The proofs cover what's worked out from the cartons that were read. That every row is read, and that
-the report shows the results correctly, are only tested, apart from the last list here. Nor is it
-proved that a run finishes without crashing.
+These hold for the cartons that were read, in any run that finishes. The numbers are those of the rules
+in NOTES.md, so search src/ for `Rule 2:` to find that rule's claim.
 
-Support and loads:
-- A plan is refused for overlapping exactly when two cartons take up the same space, and the two that
-  are named do.
-- A carton's contacts are exactly the areas where its bottom meets a carton's top or the deck.
-  Touching at an edge or a corner isn't a contact.
-- A carton is found unsupported exactly when its center isn't strictly inside the hull of its contacts.
-- Weight is shared by contact area with no rounding, and a carton is found overloaded exactly when its
-  load is over its limit.
-- The load on the pallet is exactly the total weight, unless a carton rests on nothing, which
-  fails the stack.
-- A carton's overhangs are measured exactly, past the pallet and past the outermost carton that
-  supports it on each side. None is missed, repeated or invented.
-
-Every loading order, whatever the options:
-- It has each carton once, and after every carton that supports it or is beneath it.
-- It doesn't depend on the order of the plan's rows.
-- Wherever the loader stops, no carton placed so far is unsupported or overloaded. **That doesn't mean
-  that nothing tips.** `--tipping` rules that out only for piles as they're defined above.
-
-Without `--tipping`:
-- The usual order goes by height, then back to front, then left to right.
-- With `--from-back`, each step places the first ready carton by `y`, then `z`, then `x`. That's a
-  plain sort, unless the sort would put a carton before one that's beneath it.
-- `--from-back` doesn't change whether a stack passes.
-
-With `--tipping`, where piles are as defined above, and so leave out a carton that's only partly on them:
-- In the finished stack, a supported carton is found to tip exactly when its pile weighs something,
-  and the pile's center isn't strictly inside the hull of the carton's contacts. The pile's weight and
-  center are exact.
-- Wherever the loader stops, none of the cartons placed so far tips.
-- Each step places the first ready carton that tips nothing. Loading stops only if there's none, and
-  then each ready carton is given with the lowest carton that it would tip.
-- A stack that fails without `--tipping` fails with it too.
-- If a stack passes without `--tipping`, and nothing tips at any step of that order, it passes with
-  `--tipping` in the same order.
-
-Reading and printing:
-- When a row is accepted, the carton's name, position, size, weight and limit are what the cells
-  under those headings say.
-- A verdict is only given once the input has been read to its end. But a file that was already cut
-  short is checked as it stands.
-- The report begins with PASS, and the exit code is 0, if the cartons that were read pass on the
-  given pallet. If they don't, it begins with FAIL and the code is 1. A plan that's refused gets no
-  report, and the code is 2, as it is when reading the plan or writing the report fails.
-- Neither PASS nor FAIL is printed unless at least one carton was read.
-- After PASS come the number of cartons, the total weight and the load on the pallet. Both weights are
-  printed as the exact sum of the cartons' weights.
-- The code that writes a load in decimal gives it exactly, or else rounds it up to the next gram and
-  adds a `~`.
+- Contacts are exactly the areas where a carton's bottom meets a carton's top or the deck, and never an
+  edge or a corner (4). Overlaps and overhangs are found exactly too.
+- A carton is found to be unsupported (5), overloaded (7) or tipping exactly when it is, as those are
+  defined above. A pile that weighs nothing doesn't tip, and an unsupported carton isn't also said to.
+- Weight is shared by contact area with no rounding. All of it reaches the pallet, unless a carton rests
+  on nothing, which fails the stack (6).
+- Every loading order has each carton once, and after all those that support it or are beneath it (1).
+  It doesn't depend on the order of the plan's rows (3).
+- Wherever the loader stops, no carton so far is unsupported or overloaded (2). **That doesn't mean that
+  nothing tips.** `--tipping` rules that out at each step, but only for piles as they're defined above.
+- Each step places the first ready carton in the preferred order, or with `--tipping`, the first that
+  also tips nothing. Loading stops only if there's none.
+- `--tipping` never passes a stack that fails without it, and keeps the order if nothing tips in it (8).
+  By itself, `--from-back` changes neither the verdict nor any load (9).
+- A row that's accepted gives the carton that its cells describe. A verdict is only given on the whole
+  input, and on at least one carton (11).
+- PASS or FAIL and the exit code match the verdict, and the count and the two weights after PASS are
+  exact. A plan that's refused gets no report, and exits with 2.
 
 ## What's only tested
-- **The rest of the report:** that the table shows the order, that every fault and overhang is listed,
-  the totals after FAIL, which names and numbers go in which line or column, and the fractions of
-  `--contacts`. On drawn stacks, the whole report and the exit code are compared with a slow, separate
-  model. Other tests read just what's printed: the loads on the pallet add up to the total, and the
-  command passes each partial stack in the printed order.
-- **With `--tipping`,** which cartons are said to wait and why, the Tipping section's wording, order
-  and rounding, and that the table shows the chosen order. These are compared with the model too, on
-  drawn stacks of which many wait or stop. The command passes each partial stack in those orders.
-- **With `--from-back`,** that the table shows that order, that no load or other line changes without
-  `--tipping`, and the order of the cartons where loading stops. The tests against the model, and
-  those that follow a printed order, are run with the option too.
-- **The rest of reading a plan:** splitting it into rows and cells, that each row with a carton is
-  kept, and which plans are refused, with what message. Drawn plans are written in the ways that
-  NOTES.md allows and read back, with and without mistakes. Others get stray quotes, such as ditto
-  marks, and every kind of line ending, and have to be refused or keep every carton.
-- **The options,** the spacing of the tables, and that `--help` exits with 2 if it can't write, by
-  fixed examples.
+- **The rest of the report** is only tested. That includes whether the table shows the chosen order,
+  whether every fault is listed, and which cartons are said to wait. On random stacks, whole reports
+  are compared with a slow, separate model, and the command is run on each partial stack that it prints.
+- **The rest of reading a plan** is only tested, including which mistake is reported. Random plans with
+  stray quotes and odd line endings have to be refused or keep every carton (10).
+- **The command line** and the spacing of the tables are tested by fixed examples.
+- **It isn't proved that a run finishes without crashing.** Overflow and indexes are checked at run
+  time, and tests try the largest sizes and weights.
 
-Overflow and indexes are checked at run time, and not proved safe. Drawn stacks are tried at the
-largest size, and with totals too large for 64 bits.
+`stet prove` checks the proofs, and `stet test --scripts` runs the tests. Tests of the whole command are
+in src/command/, and the scripts in test/ give large stacks to the built program.
 
 ## How long it takes
 Time grows with the square of the number of cartons, so 100,000 regular ones take about half a minute.

@@ -263,3 +263,30 @@ test "a plan is read from a file as a spreadsheet saves it" with scenarios {
   expect run_main("--pallet 1000x600 plan.csv", files: [("plan.csv", plan.bytes)])
     == CommandResult { stdout }
 }
+
+const groceries: Str = embed "../../examples/groceries.csv"
+
+test "the first example in README.md prints what's shown there" with scenarios {
+  stdout = """
+    PASS: 4 cartons
+    Total weight: 56.5 kg
+    Load on the pallet: 56.5 kg
+
+    Loading order (mm, kg):
+      step  carton    x    y    z  carries  limit  rests on
+         1  cans      0    0    0   ~8.334    120  the pallet
+         2  rice    600    0    0   ~4.167     60  the pallet
+         3  pasta   200    0  300      2.5     20  cans, rice
+         4  tea     400  100  500        0      5  pasta
+
+    Overhangs:
+      rice overhangs the pallet by 20 mm at the right
+
+    Overloaded: none
+
+    Unsupported: none
+
+    """
+
+  expect check_plan(groceries) == CommandResult { stdout }
+}
